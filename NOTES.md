@@ -1,0 +1,13 @@
+# Notes
+
+## Open questions
+None. SPEC.md leaves its choices to the builder, and README.md gives them.
+
+## Rules that must always hold
+1. Every answer is the exact one, rounded once in the way that I asked and then clamped to the range. That goes for negative numbers and ties too.
+2. A number that gets too big sticks at the end of the range. It never wraps around or changes its sign.
+3. No numbers can crash or hang my game, not even a division by zero or the root of a negative number.
+4. The arithmetic never allocates.
+5. The same putt always follows the same path, bit for bit.
+6. The ball never goes through a wall or a sail, and every putt comes to an end.
+7. A few million steps of the ball take about a second.

@@ -1,0 +1,2 @@
+# fixed
+32-bit fixed-point numbers for games on machines with no floating point.
