@@ -4,3 +4,36 @@
 pub spec fn clamped(n: Int) -> Int {
   if n < -2_147_483_648 { -2_147_483_648 } else if n > 2_147_483_647 { 2_147_483_647 } else { n }
 }
+
+// The exact fraction numerator / denominator, rounded to a whole number.
+pub spec fn rounded(numerator: Int, denominator: Int, rounding: Round) -> Int {
+  require denominator > 0
+
+  below = numerator.floor_div(denominator)
+  if below * denominator == numerator { return below }
+
+  // These are the distances to the neighbors, in units of 1 / denominator.
+  to_below = numerator - below * denominator
+  to_above = (below + 1) * denominator - numerator
+  choose(below, to_below - to_above, rounding)
+}
+
+// Rounds a number that's strictly between `below` and `below + 1`. `lean` is negative if it's
+// nearer to the first, positive if it's nearer to the second, and 0 for a tie.
+pub spec fn choose(below: Int, lean: Int, rounding: Round) -> Int {
+  above = below + 1
+  nearest = if lean < 0 { below } else { above }
+  toward_zero = if below >= 0 { below } else { above }
+  away_from_zero = if below >= 0 { above } else { below }
+  even = if below % 2 == 0 { below } else { above }
+
+  match rounding {
+    :floor => below
+    :ceiling => above
+    :down => toward_zero
+    :up => away_from_zero
+    :half_down => if lean == 0 { toward_zero } else { nearest }
+    :half_up => if lean == 0 { away_from_zero } else { nearest }
+    :half_even => if lean == 0 { even } else { nearest }
+  }
+}

@@ -2,6 +2,8 @@
 //
 // Every result is the exact answer, rounded once in the way that the caller selects, and then
 // clamped to the range. No call fails or panics, and the arithmetic doesn't allocate.
+//
+// The rounding modes are those of Stet's own `Round`.
 
 pub module
 
@@ -60,6 +62,39 @@ pub fn Fixed.abs(self) -> Fixed {
   tested claim result.raw == exact.clamped(max(@raw, -@raw))
 
   saturate(Int(@raw.abs()))
+}
+
+pub inline fn Fixed.mul(self, other: Fixed, rounding: Round) -> Fixed {
+  tested claim result.raw == exact.clamped(exact.rounded(@raw * other.raw, 65536, rounding))
+
+  saturate(drop_fraction(Int(@raw) * Int(other.raw), rounding))
+}
+
+// Rounds to a whole number. That can be 32768, which an Int holds and a Fixed doesn't.
+pub inline fn Fixed.to_int(self, rounding: Round) -> Int {
+  tested claim result == exact.rounded(@raw, 65536, rounding)
+
+  drop_fraction(@raw, rounding)
+}
+
+// Enough for the product of any two raw values.
+type DoubleWidth = Int where -(1 << 62) <= it <= 1 << 62
+
+// Divides by the scale. A shift always rounds toward minus infinity, so each mode first adds just
+// enough to carry the fractions that it rounds the other way.
+inline fn drop_fraction(wide: DoubleWidth, rounding: Round) -> Int {
+  half = scale / 2
+  bias = match rounding {
+    :floor => 0
+    :ceiling => scale - 1
+    :down => if wide < 0 { scale - 1 } else { 0 }
+    :up => if wide < 0 { 0 } else { scale - 1 }
+    :half_down => half - Int(wide >= 0)
+    :half_up => half - Int(wide < 0)
+    :half_even => half - 1 + ((wide >> fraction_bits) & 1)
+  }
+
+  (wide + bias) >> fraction_bits
 }
 
 inline fn saturate(raw: Int) -> Fixed {

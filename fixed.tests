@@ -1,4 +1,37 @@
+import random
+
 fn of_raw(raw: i32) -> Fixed { Fixed { raw } }
+
+// The expected answers below are in this order.
+const modes: [Round; 7] = [:floor, :ceiling, :down, :up, :half_down, :half_up, :half_even]
+
+fn in_each_mode(f: fn(Round) -> Fixed) -> List<i32> { modes.map(mode => f(mode).raw) }
+
+// Raw values around each place where a carry, a tie or an overflow begins.
+const edges: List<i32> = edge_values()
+
+fn edge_values() -> List<i32> {
+  var values = List<i32>()
+  for center in [0, 3, 256, 32_768, 65_536, 98_304, 131_072, 11_863_283, 1 << 30, 1 << 31] {
+    for n in center - 2..=center + 2 {
+      if i32.of(n) is some(raw) { values.push_unique(raw) }
+      if i32.of(-n) is some(raw) { values.push_unique(raw) }
+    }
+  }
+
+  values
+}
+
+// Any size of number is as likely as any other, so that most results don't just saturate.
+fn random_raw(edit rng: random.Rng) -> i32 {
+  i32((rng.below(1 << 32) - (1 << 31)) >> rng.below(32))
+}
+
+// The plain version. Its rounding is std's, which shares nothing with this package or its claims.
+fn plain_ratio(a: Int, b: Int, divisor: Int, rounding: Round) -> Fixed {
+  raw = a.mul_div(b, divisor, rounding) else panic("the tests' ratios fit in an Int")
+  of_raw(i32.of(raw) else if raw < 0 { i32.min_value() } else { i32.max_value() })
+}
 
 test from_int {
   0               => zero
@@ -40,4 +73,53 @@ test "a number prints as its exact value" {
 
 test "what's printed reads back as the same value" (x: Fixed) {
   expect "{x}".to_float() == F64(x.raw) / 65536.0
+}
+
+fn products(a: i32, b: i32) -> List<i32> { in_each_mode(mode => of_raw(a).mul(of_raw(b), mode)) }
+
+test products {
+  6, 32_768  => [3, 3, 3, 3, 3, 3, 3]
+  5, 32_768  => [2, 3, 2, 3, 2, 3, 2]
+  7, 32_768  => [3, 4, 3, 4, 3, 4, 4]
+  -5, 32_768 => [-3, -2, -2, -3, -2, -3, -2]
+  7, -32_768 => [-4, -3, -3, -4, -3, -4, -4]
+  -1, 32_768 => [-1, 0, 0, -1, 0, -1, 0]
+  1, 32_767  => [0, 1, 0, 1, 0, 0, 0]
+  1, 32_769  => [0, 1, 0, 1, 1, 1, 1]
+  -1, 32_769 => [-1, 0, 0, -1, -1, -1, -1]
+  -1, -1     => [0, 1, 0, 1, 0, 0, 0]
+}
+
+test "a product that doesn't fit saturates" {
+  mode = each(Round.all)
+  expect lowest.mul(lowest, mode) == highest and lowest.mul(highest, mode) == lowest
+  expect lowest.mul(one.neg(), mode) == highest and lowest.mul(one, mode) == lowest
+
+  // The exact answer is half a raw unit over the top, so rounding up mustn't wrap it.
+  expect of_raw(65_535 * 128).mul(of_raw(65_537 * 256), mode) == highest
+}
+
+test "to_int rounds in each mode" {
+  expect modes.map(mode => of_raw(-163_840).to_int(mode)) == [-3, -2, -2, -3, -2, -3, -2]
+  expect highest.to_int(:ceiling) == 32_768 and lowest.to_int(:up) == -32_768
+}
+
+fn expect_plain_answers(a: i32, b: i32) {
+  for mode in Round.all {
+    expect of_raw(a).mul(of_raw(b), mode) == plain_ratio(a, b, 65_536, mode)
+    expect of_raw(a).to_int(mode) == plain_ratio(a, 1, 65_536, mode).raw
+  }
+}
+
+test "edge values get the plain version's answers" {
+  for a in edges {
+    for b in edges { expect_plain_answers(a, b) }
+  }
+}
+
+test "random values get the plain version's answers" (seed: u32) {
+  var rng = random.new(seed)
+  for _ in 0..50 {
+    expect_plain_answers(random_raw(edit rng), random_raw(edit rng))
+  }
 }
