@@ -37,3 +37,10 @@ pub spec fn choose(below: Int, lean: Int, rounding: Round) -> Int {
     :half_even => if lean == 0 { even } else { nearest }
   }
 }
+
+// The raw value of a / b. A division by zero goes as far as it can in a's direction.
+pub spec fn quotient(a: Int, b: Int, rounding: Round) -> Int {
+  if b > 0 { return clamped(rounded(a * 65536, b, rounding)) }
+  if b < 0 { return clamped(rounded(-a * 65536, -b, rounding)) }
+  if a > 0 { 2_147_483_647 } else if a < 0 { -2_147_483_648 } else { 0 }
+}

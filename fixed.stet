@@ -70,6 +70,42 @@ pub inline fn Fixed.mul(self, other: Fixed, rounding: Round) -> Fixed {
   saturate(drop_fraction(Int(@raw) * Int(other.raw), rounding))
 }
 
+// Dividing by zero gives `highest` for a positive number, `lowest` for a negative one, and zero for
+// zero.
+pub inline fn Fixed.div(self, divisor: Fixed, rounding: Round) -> Fixed {
+  tested claim result.raw == exact.quotient(@raw, divisor.raw, rounding)
+
+  from_ratio(@raw, divisor.raw, rounding)  // The two scales cancel.
+}
+
+// Makes a fraction, such as 3 / 10. A denominator of zero has the same outcome as in `div`.
+pub inline fn from_ratio(numerator: i32, denominator: i32, rounding: Round) -> Fixed {
+  tested claim result.raw == exact.quotient(numerator, denominator, rounding)
+
+  if denominator == 0 {
+    return if numerator > 0 { highest } else if numerator < 0 { lowest } else { zero }
+  }
+
+  is_negative = (numerator < 0) != (denominator < 0)
+  dividend = Int(numerator.abs()) * scale
+  divisor = Int(denominator.abs())
+  truncated = dividend / divisor
+  remainder = dividend % divisor
+
+  rounds_away = match rounding {
+    :floor => is_negative & (remainder > 0)
+    :ceiling => (not is_negative) & (remainder > 0)
+    :down => false
+    :up => remainder > 0
+    :half_down => 2 * remainder > divisor
+    :half_up => 2 * remainder >= divisor
+    :half_even => 2 * remainder + (truncated & 1) > divisor
+  }
+
+  magnitude = truncated + Int(rounds_away)
+  saturate(if is_negative { -magnitude } else { magnitude })
+}
+
 // Rounds to a whole number. That can be 32768, which an Int holds and a Fixed doesn't.
 pub inline fn Fixed.to_int(self, rounding: Round) -> Int {
   tested claim result == exact.rounded(@raw, 65536, rounding)

@@ -104,10 +104,42 @@ test "to_int rounds in each mode" {
   expect highest.to_int(:ceiling) == 32_768 and lowest.to_int(:up) == -32_768
 }
 
+fn quotients(a: i32, b: i32) -> List<i32> { in_each_mode(mode => of_raw(a).div(of_raw(b), mode)) }
+
+test quotients {
+  6, 131_072         => [3, 3, 3, 3, 3, 3, 3]
+  5, 131_072         => [2, 3, 2, 3, 2, 3, 2]
+  7, 131_072         => [3, 4, 3, 4, 3, 4, 4]
+  -5, 131_072        => [-3, -2, -2, -3, -2, -3, -2]
+  7, -131_072        => [-4, -3, -3, -4, -3, -4, -4]
+  -5, -131_072       => [2, 3, 2, 3, 2, 3, 2]
+  1, 3               => [21_845, 21_846, 21_845, 21_846, 21_845, 21_845, 21_845]
+  -2, 3              => [-43_691, -43_690, -43_690, -43_691, -43_691, -43_691, -43_691]
+  1, i32.min_value() => [-1, 0, 0, -1, 0, 0, 0]
+}
+
+test "a quotient that doesn't fit saturates" {
+  mode = each(Round.all)
+  expect lowest.div(one.neg(), mode) == highest and lowest.div(lowest, mode) == one
+  expect one.div(epsilon, mode) == highest and one.div(epsilon.neg(), mode) == lowest
+}
+
+test "a division by zero goes by the dividend's sign" {
+  mode = each(Round.all)
+  expect epsilon.div(zero, mode) == highest and highest.div(zero, mode) == highest
+  expect epsilon.neg().div(zero, mode) == lowest and lowest.div(zero, mode) == lowest
+  expect zero.div(zero, mode) == zero
+  expect from_ratio(-7, 0, mode) == lowest
+}
+
 fn expect_plain_answers(a: i32, b: i32) {
   for mode in Round.all {
     expect of_raw(a).mul(of_raw(b), mode) == plain_ratio(a, b, 65_536, mode)
     expect of_raw(a).to_int(mode) == plain_ratio(a, 1, 65_536, mode).raw
+    if b != 0 {
+      expect of_raw(a).div(of_raw(b), mode) == plain_ratio(a, 65_536, b, mode)
+      expect from_ratio(a, b, mode) == plain_ratio(a, 65_536, b, mode)
+    }
   }
 }
 
