@@ -44,3 +44,12 @@ pub spec fn quotient(a: Int, b: Int, rounding: Round) -> Int {
   if b < 0 { return clamped(rounded(-a * 65536, -b, rounding)) }
   if a > 0 { 2_147_483_647 } else if a < 0 { -2_147_483_648 } else { 0 }
 }
+
+// The exact square root, rounded to a whole number.
+pub spec fn rounded_root(square: u64, rounding: Round) -> Int {
+  below = Int(square.isqrt())
+  if below * below == square { return below }
+
+  // This compares the root with below + 1/2, by doubling and squaring both.
+  choose(below, 4 * square - (2 * below + 1) * (2 * below + 1), rounding)
+}

@@ -106,6 +106,26 @@ pub inline fn from_ratio(numerator: i32, denominator: i32, rounding: Round) -> F
   saturate(if is_negative { -magnitude } else { magnitude })
 }
 
+// The square root of a negative number is zero.
+pub inline fn Fixed.sqrt(self, rounding: Round) -> Fixed {
+  tested claim result.raw
+    == if @raw < 0 { 0 } else { exact.rounded_root(u64(@raw * 65536), rounding) }
+
+  if @raw < 0 { return zero }
+  saturate(round_root(u64(@raw) * scale, rounding))
+}
+
+// The length of the vector (x, y). The squares stay at double width, so this is right even where
+// `mul` would saturate them or round them to zero.
+pub inline fn hypot(x: Fixed, y: Fixed, rounding: Round) -> Fixed {
+  tested claim result.raw
+    == exact.clamped(exact.rounded_root(u64(x.raw * x.raw + y.raw * y.raw), rounding))
+
+  across = u64(x.raw.abs())
+  along = u64(y.raw.abs())
+  saturate(round_root(across * across + along * along, rounding))
+}
+
 // Rounds to a whole number. That can be 32768, which an Int holds and a Fixed doesn't.
 pub inline fn Fixed.to_int(self, rounding: Round) -> Int {
   tested claim result == exact.rounded(@raw, 65536, rounding)
@@ -131,6 +151,38 @@ inline fn drop_fraction(wide: DoubleWidth, rounding: Round) -> Int {
   }
 
   (wide + bias) >> fraction_bits
+}
+
+inline fn round_root(square: u64, rounding: Round) -> Int {
+  (root, remainder) = root_by_digits(square)
+
+  // The midpoint's square is root² + root + 1/4. That isn't a whole number, so there are no ties.
+  rounds_up = match rounding {
+    :floor | :down => false
+    :ceiling | :up => remainder > 0
+    :half_down | :half_up | :half_even => remainder > root
+  }
+
+  root + Int(rounds_up)
+}
+
+// Returns the whole part of a square root, and what's left of the square. It's the longhand method
+// in binary: each pass brings down two bits of the square, and finds one bit of the root.
+fn root_by_digits(square: u64) -> (Int, Int) {
+  var root = 0, remainder = 0
+  for place in reverse 0..(square.bit_width() + 1) / 2 {
+    invariant 0 <= remainder <= 2 * root and root < 1 << (32 - place)
+
+    remainder = 4 * remainder + Int((square >> (2 * place)) & 3)
+
+    // A next digit of 1 adds this much more to the root's square than a 0 does.
+    cost = 4 * root + 1
+    fits = remainder >= cost
+    remainder = if fits { remainder - cost } else { remainder }
+    root = 2 * root + Int(fits)
+  }
+
+  (root, remainder)
 }
 
 inline fn saturate(raw: Int) -> Fixed {

@@ -132,10 +132,50 @@ test "a division by zero goes by the dividend's sign" {
   expect from_ratio(-7, 0, mode) == lowest
 }
 
+fn roots(raw: i32) -> List<i32> { in_each_mode(mode => of_raw(raw).sqrt(mode)) }
+
+test roots {
+  0       => [0, 0, 0, 0, 0, 0, 0]
+  1       => [256, 256, 256, 256, 256, 256, 256]
+  147_456 => [98_304, 98_304, 98_304, 98_304, 98_304, 98_304, 98_304]
+  131_072 => [92_681, 92_682, 92_681, 92_682, 92_682, 92_682, 92_682]
+  2       => [362, 363, 362, 363, 362, 362, 362]
+  65_537  => [65_536, 65_537, 65_536, 65_537, 65_536, 65_536, 65_536]
+  65_535  => [65_535, 65_536, 65_535, 65_536, 65_535, 65_535, 65_535]
+}
+
+test "the root of a negative number is zero" {
+  expect of_raw(each(-1, -65_536, i32.min_value())).sqrt(each(Round.all)) == zero
+}
+
+test "a length is right where its squares wouldn't fit" {
+  mode = each(Round.all)
+  expect hypot(from_int(3000), from_int(-4000), mode) == from_int(5000)
+  expect hypot(of_raw(-3), of_raw(4), mode) == of_raw(5)
+  expect hypot(lowest, lowest, mode) == highest and hypot(lowest, zero, mode) == highest
+}
+
+// Searches for the first number that the mode wouldn't pass over.
+fn plain_root(square: i128, rounding: Round) -> Fixed {
+  of_raw(i32(Int(i32.max_value()).partition_point(candidate => {
+    n = i128(candidate)
+    match rounding {
+      :floor | :down => (n + 1) * (n + 1) <= square
+      :ceiling | :up => n * n < square
+      else => (2 * n + 1) * (2 * n + 1) < 4 * square
+    }
+  })))
+}
+
 fn expect_plain_answers(a: i32, b: i32) {
   for mode in Round.all {
     expect of_raw(a).mul(of_raw(b), mode) == plain_ratio(a, b, 65_536, mode)
     expect of_raw(a).to_int(mode) == plain_ratio(a, 1, 65_536, mode).raw
+    expect hypot(of_raw(a), of_raw(b), mode) == plain_root(i128(a) * a + i128(b) * b, mode)
+    if a >= 0 {
+      expect of_raw(a).sqrt(mode) == plain_root(i128(a) * 65_536, mode)
+    }
+
     if b != 0 {
       expect of_raw(a).div(of_raw(b), mode) == plain_ratio(a, 65_536, b, mode)
       expect from_ratio(a, b, mode) == plain_ratio(a, 65_536, b, mode)
