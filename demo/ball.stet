@@ -2,6 +2,7 @@
 import fixed { Fixed }
 import ./course
 import ./plane { Degrees, Vec, nearest }
+import ./windmill { Touch }
 
 // A power of two, so that a step's length is exact.
 pub const steps_per_second = 128
@@ -22,10 +23,14 @@ const cup_radius: Fixed = fixed.from_ratio(3, 5, nearest)
 // A ball that's any faster skips over the cup.
 const fastest_drop: Fixed = fixed.from_int(8)
 
+// The sails turn counterclockwise by one degree a step. This is that in radians a second.
+const sail_spin: Fixed = plane.radians(steps_per_second)
+
 // A percentage of the hardest putt's speed.
 pub type Power = Int where 1 <= it <= 100
 
-pub data Putt { aim: Degrees, power: Power }
+// `sails` is the player's timing: where the sails stand as the ball is struck.
+pub data Putt { aim: Degrees, power: Power, sails: Degrees = 0 }
 
 pub type State = rolling | stopped | holed
 
@@ -33,6 +38,7 @@ pub type Ball {
   pub readonly position: Vec,
   pub readonly velocity: Vec = plane.still,
   pub readonly state: State = :stopped,
+  pub readonly sails: Degrees = 0,
 }
 
 pub fn Ball.on_tee() -> Ball { Ball { position: course.tee } }
@@ -42,6 +48,7 @@ pub fn Ball.strike(edit self, putt: Putt) {
 
   speed = hardest_putt.mul(fixed.from_ratio(i32(putt.power), 100, nearest), nearest)
   @velocity = plane.direction(putt.aim).mul(speed)
+  @sails = putt.sails
   @state = :rolling
 }
 
@@ -51,11 +58,13 @@ pub fn Ball.step(edit self) uses nothing {
 
   ground = course.tile_at(@position)
   @velocity = slowed(@velocity.add(ground.downhill.mul(slope_pull)))
+  @sails = (@sails + 1) % 360
+  windmill.each_touch(@sails, @position, touch => { @velocity = batted(@velocity, touch) })
   @move()
 
   if @is_dropping() {
-    self = Ball { position: course.cup, state: :holed }
-  } else if @velocity == plane.still and ground is :grass {
+    self = Ball { position: course.cup, state: :holed, sails: @sails }
+  } else if @velocity == plane.still and ground is :grass and not windmill.sweeps(@position) {
     @state = :stopped
   }
 }
@@ -64,6 +73,14 @@ fn slowed(velocity: Vec) -> Vec {
   speed = velocity.length()
   if speed <= friction { return plane.still }
   velocity.mul(speed.sub(friction).div(speed, nearest))
+}
+
+// The bounce is worked out as the sail sees it, so a moving sail adds its own speed.
+fn batted(velocity: Vec, touch: Touch) -> Vec {
+  sail_velocity = touch.lever.turned_left().mul(sail_spin)
+  parting_speed = velocity.sub(sail_velocity).dot(touch.normal)
+  if parting_speed >= fixed.zero { return velocity }
+  velocity.add(touch.normal.mul(rebound(parting_speed).sub(parting_speed)))
 }
 
 // Taking one axis at a time tells which face of a wall was hit, and keeps the ball from slipping

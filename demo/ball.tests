@@ -1,15 +1,24 @@
 fn real(number: Fixed) -> F64 { F64(number.raw) / 65536.0 }
 
-// Putts from a point, and checks at each step that the ball hasn't entered or jumped a wall.
+// Which of the four spaces between the sails the ball is in, or none if it's beyond their tips.
+fn Ball.compartment(self) -> Int? {
+  x = real(@position.x) - real(windmill.hub.x)
+  y = real(windmill.hub.y) - real(@position.y)
+  if x * x + y * y > 2.75 * 2.75 { return none }
+  (try ((y.atan2(x).to_degrees() - F64(@sails)) / 90.0).floor().to_int()).floor_mod(4)
+}
+
+// Putts from a point, and checks at each step that the ball hasn't passed through a wall or a sail.
 fn roll(from: Vec, putt: Putt) -> Ball {
   var ball = Ball { position: from }
   ball.strike(putt)
   for _ in 0..60 * steps_per_second {
-    before = ball.position
+    before = ball
     ball.step()
     expect course.tile_at(ball.position) != :wall
     if ball.state is not :rolling { return ball }
-    expect real(ball.position.sub(before).length()) < 0.35
+    expect real(ball.position.sub(before.position).length()) < 0.35
+    if before.compartment() is some(was) and ball.compartment() is some(now) { expect now == was }
   }
 
   panic("the ball is still rolling after a minute")
@@ -35,7 +44,8 @@ test "a wall sends the ball back with three quarters of its speed" {
 
 test "a gentle putt drops, and a hard one skips the cup" {
   near_cup = course.middle_of(3, 8)
-  expect roll(near_cup, Putt { aim: 90, power: 15 }) == Ball { position: course.cup, state: :holed }
+  gentle = roll(near_cup, Putt { aim: 90, power: 15 })
+  expect gentle.state == :holed and gentle.position == course.cup
 
   var ball = Ball { position: near_cup }
   ball.strike(Putt { aim: 90, power: 60 })
@@ -43,9 +53,30 @@ test "a gentle putt drops, and a hard one skips the cup" {
   expect ball.state == :rolling and ball.position.y < course.cup.y.sub(fixed.one)
 }
 
+test "timing decides whether a putt gets past the windmill" {
+  ends = [0, 15, 30, 45, 60, 75].map(sails => {
+    real(roll(course.middle_of(22, 3), Putt { aim: 180, power: 45, sails }).position.x)
+  })
+
+  expect ends.any(x => x < 13.0) and ends.any(x => x > 19.0)
+}
+
+test "a ball that dies under the sails is swept out" {
+  ball =
+    roll(course.middle_of(20, 5), Putt { aim: 180, power: each(8..16), sails: each(0, 30, 60) })
+  expect real(ball.position.sub(windmill.hub).length()) >= 3.0
+}
+
+test "even the hardest putt can't pass through a sail" {
+  aim = each(150..210)
+  for sails in 0..90 by 18 {
+    _ = roll(course.middle_of(20, 5), Putt { aim, power: 100, sails })
+  }
+}
+
 type Putts = List<Putt> where it.size <= 18
 
-test "every putt of a round stays inside the walls, and ends on grass" (putts: Putts) {
+test "every putt of a round ends on grass, without passing through anything" (putts: Putts) {
   var lie = course.tee
   for putt in putts {
     ball = roll(lie, putt)
