@@ -32,6 +32,23 @@ pub type Power = Int where 1 <= it <= 100
 // `sails` is the player's timing: where the sails stand as the ball is struck.
 pub data Putt { aim: Degrees, power: Power, sails: Degrees = 0 }
 
+// A putt is written as "aim,power,sails", and the last part may be left out.
+pub Putt is Shown, FromText {
+  misfit = "must be AIM,POWER or AIM,POWER,SAILS, with angles of 0 to 359 and a power of 1 to 100"
+
+  fn text(self) -> Text { "{@aim},{@power},{@sails}" }
+
+  fn read(text: Str) -> Putt? {
+    (aim, rest) = text.cut(',')
+    (power, sails) = (try rest).cut(',')
+    Putt {
+      aim: try Degrees.of(try aim.to_int()),
+      power: try Power.of(try power.to_int()),
+      sails: try Degrees.of(try (sails else "0").to_int()),
+    }
+  }
+}
+
 pub type State = rolling | stopped | holed
 
 pub type Ball {

@@ -1,0 +1,59 @@
+// Crazy golf on an imaginary console that has no floating point.
+import cli
+import tasks
+import ./ball { Ball, Power, Putt }
+import ./course
+import ./screen { Trail }
+
+// Plays your putts from the tee, and draws the last one. Get the ball from T to O.
+data Golf {
+  // each is AIM,POWER or AIM,POWER,SAILS. AIM is 0 to 359 degrees, with 0 to the right and 90 up.
+  // POWER is 1 to 100. SAILS is the windmill's angle as you strike, 0 to 359
+  putts: List<Putt>,
+  watch: Bool,  // show the ball rolling
+}
+
+Golf is cli.Cli { putts as "PUTT" }
+
+const steps_per_frame = 4
+const frame_time = 1s * steps_per_frame / ball.steps_per_second
+
+fn main() -> u8 {
+  golf = cli.read<Golf>("golf") catch e { return cli.report(e) }
+  play(golf.putts, golf.watch)
+}
+
+fn play(putts: [Putt], is_watched: Bool) -> u8 {
+  var ball = Ball.on_tee(), trail = Trail(), card = List<Text>()
+  for index, putt in putts {
+    if ball.state is :holed {
+      card.push("Putt {index + 1} ({putt}) isn't needed.")
+      continue
+    }
+
+    ball.strike(putt)
+    trail = Trail()
+    var steps = 0
+    while ball.state is :rolling {
+      ball.step()
+      trail.mark(ball.position)
+      steps += 1
+      if is_watched and steps % steps_per_frame == 0 {
+        // The escape code moves the cursor back up, so the next picture covers this one.
+        Console.print("{screen.draw(ball, trail)}\u{1b}[{course.height}F")
+        if tasks.sleep(frame_time) is not :woke { return 1 }
+      }
+    }
+
+    card.push("Putt {index + 1} ({putt}) {outcome(ball)} after {steps} steps.")
+  }
+
+  Console.print(screen.draw(ball, trail))
+  for line in card { Console.print(line) }
+  0
+}
+
+fn outcome(ball: Ball) -> Text {
+  if ball.state is :holed { return "drops into the cup" }
+  "stops at ({ball.position.x}, {ball.position.y})"
+}

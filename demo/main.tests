@@ -1,0 +1,40 @@
+import server/scenarios { run_command }
+
+test "with no putts, it draws the ball on the tee" with scenarios {
+  scenarios.run(main, autostart: false, () => {
+    lines = run_command("").stdout.lines().map(line => Text(line))
+    expect lines.size == 17 and lines.all(line => line.char_count() == 72)
+    expect lines[5].contains("------@-----") and lines[6].starts_with("██     O ")
+    expect lines[13].starts_with("██     ● ")
+  })
+}
+
+test "each putt starts where the last one stopped" with scenarios {
+  scenarios.run(main, autostart: false, () => {
+    played = run_command("0,60 100,40")
+    expect played.exit_code == 0
+    expect played.stdout.ends_with("""
+      Putt 1 (0,60,0) stops at (23.384368896484375, 13.5) after 757 steps.
+      Putt 2 (100,40,0) stops at (21.223358154296875, 12.1528472900390625) after 396 steps.
+
+      """)
+  })
+}
+
+test "watching shows a frame every four steps, and ends the same way" with scenarios {
+  scenarios.run(main, autostart: false, () => {
+    watched = run_command("--watch 0,5").stdout
+    expect watched.count("\u{1b}[17F") == 56 / 4
+    expect watched.ends_with(run_command("0,5").stdout)
+  })
+}
+
+test "a bad putt is refused before any is played" with scenarios {
+  putt = each("360,50", "0,0", "0,101", "0,50,360", "-1,50", "0", "0,50,", "0,50,0,0", "a,b")
+  scenarios.run(main, autostart: false, () => {
+    refused = run_command("0,50 {putt}")
+    expect refused.exit_code == 2 and refused.stdout == ""
+  })
+}
+
+test "a putt reads back as it's written" (putt: Putt) { expect Putt.read("{putt}") == putt }
