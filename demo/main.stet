@@ -1,16 +1,18 @@
 // Crazy golf on an imaginary console that has no floating point.
 import cli
 import tasks
-import ./ball { Ball, Power, Putt }
+import ./ball { Ball, Putt }
 import ./course
 import ./screen { Trail }
+import ./survey
 
 // Plays your putts from the tee, and draws the last one. Get the ball from T to O.
 data Golf {
   // each is AIM,POWER or AIM,POWER,SAILS. AIM is 0 to 359 degrees, with 0 to the right and 90 up.
   // POWER is 1 to 100. SAILS is the windmill's angle as you strike, 0 to 359
   putts: List<Putt>,
-  watch: Bool,  // show the ball rolling
+  watch: Bool,   // show the ball rolling
+  survey: Bool,  // then try every aim and power from where the ball lies, and give a hint
 }
 
 Golf is cli.Cli { putts as "PUTT" }
@@ -20,10 +22,13 @@ const frame_time = 1s * steps_per_frame / ball.steps_per_second
 
 fn main() -> u8 {
   golf = cli.read<Golf>("golf") catch e { return cli.report(e) }
-  play(golf.putts, golf.watch)
+  lie = play(golf.putts, golf.watch) else return 1
+  if golf.survey and lie.state is :stopped { Console.print("{survey.of(lie, spacing: 1)}") }
+  0
 }
 
-fn play(putts: [Putt], is_watched: Bool) -> u8 {
+// Returns the ball after the last putt, or none if the game was interrupted.
+fn play(putts: [Putt], is_watched: Bool) -> Ball? {
   var ball = Ball.on_tee(), trail = Trail(), card = List<Text>()
   for index, putt in putts {
     if ball.state is :holed {
@@ -41,7 +46,7 @@ fn play(putts: [Putt], is_watched: Bool) -> u8 {
       if is_watched and steps % steps_per_frame == 0 {
         // The escape code moves the cursor back up, so the next picture covers this one.
         Console.print("{screen.draw(ball, trail)}\u{1b}[{course.height}F")
-        if tasks.sleep(frame_time) is not :woke { return 1 }
+        if tasks.sleep(frame_time) is not :woke { return none }
       }
     }
 
@@ -50,7 +55,7 @@ fn play(putts: [Putt], is_watched: Bool) -> u8 {
 
   Console.print(screen.draw(ball, trail))
   for line in card { Console.print(line) }
-  0
+  ball
 }
 
 fn outcome(ball: Ball) -> Text {

@@ -21,6 +21,16 @@ test "each putt starts where the last one stopped" with scenarios {
   })
 }
 
+test "a hole in one ends the round" with scenarios {
+  scenarios.run(main, autostart: false, () => {
+    expect run_command("351,68 0,50 --survey").stdout.ends_with("""
+      Putt 1 (351,68,0) drops into the cup after 1140 steps.
+      Putt 2 (0,50,0) isn't needed.
+
+      """)
+  })
+}
+
 test "watching shows a frame every four steps, and ends the same way" with scenarios {
   scenarios.run(main, autostart: false, () => {
     watched = run_command("--watch 0,5").stdout
