@@ -53,3 +53,22 @@ pub spec fn rounded_root(square: u64, rounding: Round) -> Int {
   // This compares the root with below + 1/2, by doubling and squaring both.
   choose(below, 4 * square - (2 * below + 1) * (2 * below + 1), rounding)
 }
+
+// Restates `rounded` for code that divides magnitudes, and puts the sign back afterward.
+pub proof fn rounded_by_magnitude(
+  dividend: Int,
+  divisor: Int,
+  whole: Int,
+  remainder: Int,
+  rounding: Round,
+) {
+  require dividend == whole * divisor + remainder, 0 <= remainder < divisor
+
+  claim rounded(dividend, divisor, rounding)
+    == if remainder == 0 { whole } else { choose(whole, 2 * remainder - divisor, rounding) }
+  claim rounded(-dividend, divisor, rounding)
+    == if remainder == 0 { -whole } else { choose(-whole - 1, divisor - 2 * remainder, rounding) }
+
+  prove dividend.floor_div(divisor) == whole
+  prove (-dividend).floor_div(divisor) == if remainder == 0 { -whole } else { -whole - 1 }
+}

@@ -34,38 +34,38 @@ pub const lowest: Fixed = Fixed { raw: i32.min_value() }
 pub const highest: Fixed = Fixed { raw: i32.max_value() }
 
 pub fn from_int(n: Int) -> Fixed {
-  tested claim result.raw == exact.clamped(n * 65536)
+  claim result.raw == exact.clamped(n * 65536)
 
   saturate(n.saturating_mul(scale))
 }
 
 pub fn Fixed.add(self, other: Fixed) -> Fixed {
-  tested claim result.raw == exact.clamped(@raw + other.raw)
+  claim result.raw == exact.clamped(@raw + other.raw)
 
   Fixed { raw: @raw.saturating_add(other.raw) }
 }
 
 pub fn Fixed.sub(self, other: Fixed) -> Fixed {
-  tested claim result.raw == exact.clamped(@raw - other.raw)
+  claim result.raw == exact.clamped(@raw - other.raw)
 
   Fixed { raw: @raw.saturating_sub(other.raw) }
 }
 
 // The range has no 32768, so negating `lowest` gives `highest`.
 pub fn Fixed.neg(self) -> Fixed {
-  tested claim result.raw == exact.clamped(-@raw)
+  claim result.raw == exact.clamped(-@raw)
 
   zero.sub(self)
 }
 
 pub fn Fixed.abs(self) -> Fixed {
-  tested claim result.raw == exact.clamped(max(@raw, -@raw))
+  claim result.raw == exact.clamped(max(@raw, -@raw))
 
   saturate(Int(@raw.abs()))
 }
 
 pub inline fn Fixed.mul(self, other: Fixed, rounding: Round) -> Fixed {
-  tested claim result.raw == exact.clamped(exact.rounded(@raw * other.raw, 65536, rounding))
+  claim result.raw == exact.clamped(exact.rounded(@raw * other.raw, 65536, rounding))
 
   saturate(drop_fraction(Int(@raw) * Int(other.raw), rounding))
 }
@@ -73,14 +73,14 @@ pub inline fn Fixed.mul(self, other: Fixed, rounding: Round) -> Fixed {
 // Dividing by zero gives `highest` for a positive number, `lowest` for a negative one, and zero for
 // zero.
 pub inline fn Fixed.div(self, divisor: Fixed, rounding: Round) -> Fixed {
-  tested claim result.raw == exact.quotient(@raw, divisor.raw, rounding)
+  claim result.raw == exact.quotient(@raw, divisor.raw, rounding)
 
   from_ratio(@raw, divisor.raw, rounding)  // The two scales cancel.
 }
 
 // Makes a fraction, such as 3 / 10. A denominator of zero has the same outcome as in `div`.
 pub inline fn from_ratio(numerator: i32, denominator: i32, rounding: Round) -> Fixed {
-  tested claim result.raw == exact.quotient(numerator, denominator, rounding)
+  claim result.raw == exact.quotient(numerator, denominator, rounding)
 
   if denominator == 0 {
     return if numerator > 0 { highest } else if numerator < 0 { lowest } else { zero }
@@ -103,13 +103,13 @@ pub inline fn from_ratio(numerator: i32, denominator: i32, rounding: Round) -> F
   }
 
   magnitude = truncated + Int(rounds_away)
+  proof exact.rounded_by_magnitude(dividend, divisor, truncated, remainder, rounding)
   saturate(if is_negative { -magnitude } else { magnitude })
 }
 
 // The square root of a negative number is zero.
 pub inline fn Fixed.sqrt(self, rounding: Round) -> Fixed {
-  tested claim result.raw
-    == if @raw < 0 { 0 } else { exact.rounded_root(u64(@raw * 65536), rounding) }
+  claim result.raw == if @raw < 0 { 0 } else { exact.rounded_root(u64(@raw * 65536), rounding) }
 
   if @raw < 0 { return zero }
   saturate(round_root(u64(@raw) * scale, rounding))
@@ -118,7 +118,7 @@ pub inline fn Fixed.sqrt(self, rounding: Round) -> Fixed {
 // The length of the vector (x, y). The squares stay at double width, so this is right even where
 // `mul` would saturate them or round them to zero.
 pub inline fn hypot(x: Fixed, y: Fixed, rounding: Round) -> Fixed {
-  tested claim result.raw
+  claim result.raw
     == exact.clamped(exact.rounded_root(u64(x.raw * x.raw + y.raw * y.raw), rounding))
 
   across = u64(x.raw.abs())
@@ -128,7 +128,7 @@ pub inline fn hypot(x: Fixed, y: Fixed, rounding: Round) -> Fixed {
 
 // Rounds to a whole number. That can be 32768, which an Int holds and a Fixed doesn't.
 pub inline fn Fixed.to_int(self, rounding: Round) -> Int {
-  tested claim result == exact.rounded(@raw, 65536, rounding)
+  claim result == exact.rounded(@raw, 65536, rounding)
 
   drop_fraction(@raw, rounding)
 }
@@ -154,7 +154,10 @@ inline fn drop_fraction(wide: DoubleWidth, rounding: Round) -> Int {
 }
 
 inline fn round_root(square: u64, rounding: Round) -> Int {
+  claim result == exact.rounded_root(square, rounding)
+
   (root, remainder) = root_by_digits(square)
+  prove root == square.isqrt()
 
   // The midpoint's square is root² + root + 1/4. That isn't a whole number, so there are no ties.
   rounds_up = match rounding {
@@ -169,9 +172,12 @@ inline fn round_root(square: u64, rounding: Round) -> Int {
 // Returns the whole part of a square root, and what's left of the square. It's the longhand method
 // in binary: each pass brings down two bits of the square, and finds one bit of the root.
 fn root_by_digits(square: u64) -> (Int, Int) {
+  claim result.0 * result.0 + result.1 == square and 0 <= result.1 <= 2 * result.0
+
   var root = 0, remainder = 0
   for place in reverse 0..(square.bit_width() + 1) / 2 {
     invariant 0 <= remainder <= 2 * root and root < 1 << (32 - place)
+    invariant root * root + remainder == square / (1 << (2 * place))
 
     remainder = 4 * remainder + Int((square >> (2 * place)) & 3)
 
