@@ -57,6 +57,7 @@ pub type Ball {
   pub readonly state: State = :stopped,
   pub readonly sails: Degrees = 0,
 }
+  claim course.tile_at(@position) != :wall
 
 pub fn Ball.on_tee() -> Ball { Ball { position: course.tee } }
 
@@ -72,6 +73,8 @@ pub fn Ball.strike(edit self, putt: Putt) {
 // Moves the ball on by one step. It uses no port, so only the ball itself decides what happens.
 pub fn Ball.step(edit self) uses nothing {
   require @state is :rolling
+
+  claim never allocates
 
   ground = course.tile_at(@position)
   @velocity = slowed(@velocity.add(ground.downhill.mul(slope_pull)))

@@ -1,0 +1,76 @@
+// What must never happen to a game, stated without the definitions in exact.stet, so that a slip in
+// those can't hide one in the code. This file is only here for its proofs.
+import ./fixed { Fixed }
+
+pub fn every_operation(a: Fixed, b: Fixed, n: Int, rounding: Round) -> ([Fixed; 10], Int) {
+  claim never panics
+  claim terminates
+  claim never allocates
+
+  numbers = [
+    fixed.from_int(n),
+    fixed.from_ratio(a.raw, b.raw, rounding),
+    a.add(b),
+    a.sub(b),
+    a.neg(),
+    a.abs(),
+    a.mul(b, rounding),
+    a.div(b, rounding),
+    a.sqrt(rounding),
+    fixed.hypot(a, b, rounding),
+  ]
+
+  (numbers, a.to_int(rounding))
+}
+
+pub proof fn sums_never_wrap(a: Fixed, b: Fixed) {
+  claim if b.raw >= 0 { a.sub(b).raw <= a.raw <= a.add(b).raw }
+  claim if b.raw <= 0 { a.add(b).raw <= a.raw <= a.sub(b).raw }
+  claim a.abs().raw >= 0 and a.neg().raw.sign() == -a.raw.sign()
+}
+
+pub proof fn signs_never_flip(a: Fixed, b: Fixed, rounding: Round) {
+  spec product = a.mul(b, rounding).raw
+  spec quotient = a.div(b, rounding).raw
+
+  claim if (a.raw < 0) == (b.raw < 0) { product >= 0 } else { product <= 0 }
+  claim if (a.raw < 0) == (b.raw < 0) { quotient >= 0 } else { quotient <= 0 }
+  claim a.sqrt(rounding).raw >= 0 and fixed.hypot(a, b, rounding).raw >= 0
+}
+
+pub proof fn products_are_close(a: Fixed, b: Fixed, rounding: Round) {
+  spec product = a.mul(b, rounding)
+
+  claim is_saturated(product) or is_close(product.raw * 65536 - a.raw * b.raw, 65536, rounding)
+}
+
+pub proof fn quotients_are_close(a: Fixed, b: Fixed, rounding: Round) {
+  require b.raw != 0
+
+  spec quotient = a.div(b, rounding)
+  spec error = quotient.raw * b.raw - a.raw * 65536
+
+  claim is_saturated(quotient)
+    or if b.raw > 0 { is_close(error, b.raw, rounding) } else { is_close(-error, -b.raw, rounding) }
+}
+
+pub proof fn roots_are_close(a: Fixed) {
+  require a.raw >= 0
+
+  spec below = a.sqrt(:floor).raw
+  spec above = a.sqrt(:ceiling).raw
+
+  claim below * below <= a.raw * 65536 <= above * above and above - below <= 1
+}
+
+spec fn is_saturated(number: Fixed) -> Bool { number == fixed.lowest or number == fixed.highest }
+
+// The error is how far a result is above the truth, where `step` is one raw unit.
+spec fn is_close(error: Int, step: Int, rounding: Round) -> Bool {
+  match rounding {
+    :floor => -step < error <= 0
+    :ceiling => 0 <= error < step
+    :down | :up => -step < error < step
+    :half_down | :half_up | :half_even => -step <= 2 * error <= step
+  }
+}
