@@ -70,5 +70,4 @@ pub proof fn rounded_by_magnitude(
     == if remainder == 0 { -whole } else { choose(-whole - 1, divisor - 2 * remainder, rounding) }
 
   prove dividend.floor_div(divisor) == whole
-  prove (-dividend).floor_div(divisor) == if remainder == 0 { -whole } else { -whole - 1 }
 }

@@ -176,6 +176,7 @@ fn root_by_digits(square: u64) -> (Int, Int) {
 
   var root = 0, remainder = 0
   for place in reverse 0..(square.bit_width() + 1) / 2 {
+    // The root has one bit for each pass so far, which is why nothing here overflows.
     invariant 0 <= remainder <= 2 * root and root < 1 << (32 - place)
     invariant root * root + remainder == square / (1 << (2 * place))
 
