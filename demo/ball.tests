@@ -10,6 +10,8 @@ fn Ball.compartment(self) -> Int? {
 
 // Putts from a point, and checks at each step that the ball hasn't passed through a wall or a sail.
 fn roll(from: Vec, putt: Putt) -> Ball {
+  require course.tile_at(from) is :grass, not windmill.sweeps(from)  // where a ball can stop
+
   var ball = Ball { position: from }
   ball.strike(putt)
   for _ in 0..60 * steps_per_second {
