@@ -1,5 +1,4 @@
 // Vectors and angles. As on the screen, x runs to the right and y runs down.
-import arrays
 import fixed { Fixed }
 
 // This has no bias in any direction, so errors don't pile up into a drift.
@@ -36,7 +35,7 @@ pub fn direction(angle: Degrees) -> Vec { directions[angle] }
 pub fn radians(angle: Degrees) -> Fixed { fixed.from_ratio(i32(angle * 355), 113 * 180, nearest) }
 
 // The table is worked out when the program is built, and even that uses no floats.
-const directions: [Vec; 360] = arrays.filled_by(angle => work_out_direction(angle))
+const directions: List<Vec> = List.filled_by(360, angle => work_out_direction(angle))
 
 fn work_out_direction(angle: Degrees) -> Vec {
   within_quarter = angle % 90
