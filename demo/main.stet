@@ -29,7 +29,7 @@ fn main() -> u8 {
 
 // Returns the ball after the last putt, or none if the game was interrupted.
 fn play(putts: [Putt], is_watched: Bool) -> Ball? {
-  var ball = Ball.on_tee(), trail = Trail(), card = List<Text>()
+  var ball = Ball.on_tee(), trail = Trail(), card = List<Text>(), rewind = ""
   for index, putt in putts {
     if ball.state is :holed {
       card.push("Putt {index + 1} ({putt}) isn't needed.")
@@ -44,8 +44,10 @@ fn play(putts: [Putt], is_watched: Bool) -> Ball? {
       trail.mark(ball.position)
       steps += 1
       if is_watched and steps % steps_per_frame == 0 {
-        // The escape code moves the cursor back up, so the next picture covers this one.
-        Console.print("{screen.draw(ball, trail)}\u{1b}[{course.height}F")
+        Console.print(rewind + screen.draw(ball, trail))
+
+        // This moves the cursor back up, so that the next picture covers this one.
+        rewind = "\u{1b}[{course.height}F"
         if tasks.sleep(frame_time) is not :woke { return none }
       }
     }
@@ -53,7 +55,7 @@ fn play(putts: [Putt], is_watched: Bool) -> Ball? {
     card.push("Putt {index + 1} ({putt}) {outcome(ball)} after {steps} steps.")
   }
 
-  Console.print(screen.draw(ball, trail))
+  Console.print(rewind + screen.draw(ball, trail))
   for line in card { Console.print(line) }
   ball
 }
