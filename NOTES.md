@@ -11,3 +11,10 @@ None. SPEC.md leaves its choices to the builder, and README.md gives them.
 5. The same putt always follows the same path, bit for bit.
 6. The ball never goes through a wall or a sail, and every putt comes to an end.
 7. A few million steps of the ball take about a second.
+
+## Other rules, all of the demo
+- The ball takes 128 steps a second, and the sails turn counterclockwise by one degree a step.
+- Each putt sets the sails' angle, which is 0 if it's left out. The survey only tries that angle.
+- The ball can't stop on a slope or under the sails, and it skips the cup at 8 tiles a second or more.
+- Putts after the one that drops are listed as not needed, and there's then no survey.
+- A putt that's malformed or out of range is refused before any is played, with exit code 2.

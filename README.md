@@ -1,2 +1,91 @@
 # fixed
-32-bit fixed-point numbers for games on machines with no floating point.
+32-bit fixed-point numbers for games on machines with no floating point, with a crazy-golf demo.
+
+A `Fixed` has 16 bits on each side of the binary point, so it runs from -32768 to just under 32768 in steps of 1/65536. Every result is the exact answer, rounded once in the way that you select, and then clamped to that range.
+
+Add the package with `stet add PATH/TO/THIS/FOLDER games/fixed`, and then:
+
+```stet
+import games/fixed
+
+fn main() {
+  speed = fixed.from_int(3)
+  grip = fixed.from_ratio(3, 4, :half_even)
+  Console.print("{speed.mul(grip, :half_even)}")          // 2.25
+  Console.print("{fixed.one.div(speed, :floor)}")         // 0.3333282470703125
+  Console.print("{fixed.one.div(speed, :ceiling)}")       // 0.333343505859375
+  Console.print("{fixed.from_int(2).sqrt(:half_even)}")   // 1.414215087890625
+  Console.print("{fixed.highest.add(speed)}")             // 32767.9999847412109375
+}
+```
+
+| Call | What it gives |
+|-|-|
+| `from_int(n)`, `from_ratio(n, d, rounding)` | A whole number, or the fraction n / d |
+| `a.add(b)`, `a.sub(b)`, `a.neg()`, `a.abs()` | These never need rounding |
+| `a.mul(b, rounding)`, `a.div(b, rounding)` | A product or a quotient, worked in 64 bits |
+| `a.sqrt(rounding)` | A square root, found digit by digit |
+| `hypot(x, y, rounding)` | A vector's length, even where its squares wouldn't fit |
+| `a.to_int(rounding)` | A whole number, as an Int. It isn't clamped, so it can be 32768 |
+| `zero`, `one`, `epsilon`, `lowest`, `highest` | Constants. `epsilon` is one step |
+| `a.raw`, `Fixed { raw }` | The i32 that counts steps, to save or send |
+
+Numbers compare with `==` and `<`, and `"{a}"` prints the exact value. Printing is the only thing that allocates.
+
+The rounding is Stet's own `Round`:
+
+| Mode | Goes | 2.5 | -2.5 |
+|-|-|-|-|
+| `:floor` | toward minus infinity | 2 | -3 |
+| `:ceiling` | toward plus infinity | 3 | -2 |
+| `:down` | toward zero | 2 | -2 |
+| `:up` | away from zero | 3 | -3 |
+| `:half_down` | to the nearest, and a tie toward zero | 2 | -2 |
+| `:half_up` | to the nearest, and a tie away from zero | 3 | -3 |
+| `:half_even` | to the nearest, and a tie to the even one | 2 | -2 |
+
+**Dividing by zero** gives `highest` for a positive number, `lowest` for a negative one, and zero for zero. **The root of a negative number** is zero.
+
+## Crazy golf
+    stet build demo/main.stet -o tmp/golf
+    tmp/golf 351,68             # a hole in one
+    tmp/golf --watch 351,68,20  # the same putt mistimed, as it rolls
+    tmp/golf 0,60 100,40        # two putts, one after the other
+    tmp/golf --survey           # try 36,000 putts, and get a hint
+
+A putt is an aim in degrees (0 is to the right and 90 is up), a power from 1 to 100, and optionally the angle of the sails as you strike. The arrows point downhill.
+
+```text
+████████████████████████████████████████████████████████████████████████
+██            v v v       ██████████████                      < < < < ██
+██            v v v                                           < < < < ██
+██            v v⣠⠤⠒⠒⠒⠒⠒⠒⠒⠒⠒⠒⠒⠒⠦⢤⣀//                          < < < < ██
+██            v⣠⠞⠁v         \\\  //⠙⠒⠲⠤⣄⣀                     < < < < ██
+██            ⡴⠁v v            \/@\     ⠈⠉⠙⠒⠦⢤⣀⡀              < < < < ██
+██     ●     ⡼⠁ v v            //  \\\         ⠉⠉⠓⠲⠤⢄⣀        < < < < ██
+██    ⠙⣄    ⡼⠁                //                      ⠉⠙⠒⠢⠤⣄⣀ < < < < ██
+██     ⠘⢦  ⡸⠁                                               ⠈⠉⠓⠲⠤⣄⡀ < ██
+██      ⠈⢳⡸⠁              ██████████████                      < < ⠉⠓⠦⣀██
+████████████████████████████████████████████████              < < <⣀⡤⠞██
+██                                                            ⢀⣠⠤⠖⠋⠁< ██
+██                < < < > > >                            ⣀⡠⠴⠒⠋⠉ < < < ██
+██     T⠤⠤⣀⣀⣀⡀    < < < > > >                      ⢀⣀⠤⠔⠚⠉⠁    < < < < ██
+██           ⠉⠉⠉⠑⠒⠒⠢⠤⠤⢄⣀⣀⡀> >                 ⣀⡠⠤⠒⠋⠉          < < < < ██
+██                < < < >⠉⠉⠉⠓⠒⠒⠦⠤⠤⢄⣀⣀⣀⣀⣀⣠⠤⠤⠒⠚⠉⠁ ^ ^           < < < < ██
+████████████████████████████████████████████████████████████████████████
+Putt 1 (351,68,0) drops into the cup after 1140 steps.
+```
+
+The survey rolls the ball for 15.5 million steps, which took 1.6 seconds on one core.
+
+## What's proved
+For all inputs and every rounding mode:
+- Each call in the table above gives the exact answer, rounded and clamped as described, with the outcomes given for a zero divisor and a negative root. exact.stet defines those answers.
+- Without using those definitions, proved.stet shows that sums don't wrap, that no product, quotient or root has the wrong sign, and that a product or a quotient that hasn't saturated is less than a step from the truth, or at most half a step when it's rounded to the nearest.
+- None of those calls panics or loops forever. The compiler checks that they don't allocate, except in a JavaScript build.
+- In the demo, the ball's center is never on a tile that the course calls a wall. Looking a tile up is only tested.
+
+## What's only tested
+- Printing and comparing numbers. The arithmetic is also tested against a plain version.
+- The same putt follows the same path. The compiler checks that a step can't read a clock or anything else outside, and tests compare a hash of every step of thousands of putts with a recorded one.
+- The ball doesn't jump a wall or pass through a sail, every putt ends, and the rest of the demo's physics and drawing.
