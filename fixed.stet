@@ -7,6 +7,7 @@
 
 pub module
 
+import hint
 import ./exact
 
 must not panic
@@ -34,38 +35,42 @@ pub const lowest: Fixed = Fixed { raw: i32.min_value() }
 pub const highest: Fixed = Fixed { raw: i32.max_value() }
 
 pub fn from_int(n: Int) -> Fixed {
-  claim result.raw == exact.clamped(n * 65536)
+  tested claim result.raw == exact.clamped(n * 65536)
 
   saturate(n.saturating_mul(scale))
 }
 
-pub fn Fixed.add(self, other: Fixed) -> Fixed {
-  claim result.raw == exact.clamped(@raw + other.raw)
+pub inline fn Fixed.add(self, other: Fixed) -> Fixed {
+  tested claim result.raw == exact.clamped(@raw + other.raw)
 
-  Fixed { raw: @raw.saturating_add(other.raw) }
+  if @raw.checked_add(other.raw) is some(raw) { return Fixed { raw } }
+  hint.cold_path()
+  end_toward(@raw)
 }
 
-pub fn Fixed.sub(self, other: Fixed) -> Fixed {
-  claim result.raw == exact.clamped(@raw - other.raw)
+pub inline fn Fixed.sub(self, other: Fixed) -> Fixed {
+  tested claim result.raw == exact.clamped(@raw - other.raw)
 
-  Fixed { raw: @raw.saturating_sub(other.raw) }
+  if @raw.checked_sub(other.raw) is some(raw) { return Fixed { raw } }
+  hint.cold_path()
+  end_toward(@raw)
 }
 
 // The range has no 32768, so negating `lowest` gives `highest`.
 pub fn Fixed.neg(self) -> Fixed {
-  claim result.raw == exact.clamped(-@raw)
+  tested claim result.raw == exact.clamped(-@raw)
 
   zero.sub(self)
 }
 
 pub fn Fixed.abs(self) -> Fixed {
-  claim result.raw == exact.clamped(max(@raw, -@raw))
+  tested claim result.raw == exact.clamped(max(@raw, -@raw))
 
   saturate(Int(@raw.abs()))
 }
 
 pub inline fn Fixed.mul(self, other: Fixed, rounding: Round) -> Fixed {
-  claim result.raw == exact.clamped(exact.rounded(@raw * other.raw, 65536, rounding))
+  tested claim result.raw == exact.clamped(exact.rounded(@raw * other.raw, 65536, rounding))
 
   saturate(drop_fraction(Int(@raw) * Int(other.raw), rounding))
 }
@@ -73,14 +78,14 @@ pub inline fn Fixed.mul(self, other: Fixed, rounding: Round) -> Fixed {
 // Dividing by zero gives `highest` for a positive number, `lowest` for a negative one, and zero for
 // zero.
 pub inline fn Fixed.div(self, divisor: Fixed, rounding: Round) -> Fixed {
-  claim result.raw == exact.quotient(@raw, divisor.raw, rounding)
+  tested claim result.raw == exact.quotient(@raw, divisor.raw, rounding)
 
   from_ratio(@raw, divisor.raw, rounding)  // The two scales cancel.
 }
 
 // Makes a fraction, such as 3 / 10. A denominator of zero has the same outcome as in `div`.
 pub inline fn from_ratio(numerator: i32, denominator: i32, rounding: Round) -> Fixed {
-  claim result.raw == exact.quotient(numerator, denominator, rounding)
+  tested claim result.raw == exact.quotient(numerator, denominator, rounding)
 
   if denominator == 0 {
     return if numerator > 0 { highest } else if numerator < 0 { lowest } else { zero }
@@ -109,7 +114,8 @@ pub inline fn from_ratio(numerator: i32, denominator: i32, rounding: Round) -> F
 
 // The square root of a negative number is zero.
 pub inline fn Fixed.sqrt(self, rounding: Round) -> Fixed {
-  claim result.raw == if @raw < 0 { 0 } else { exact.rounded_root(u64(@raw * 65536), rounding) }
+  tested claim result.raw
+    == if @raw < 0 { 0 } else { exact.rounded_root(u64(@raw * 65536), rounding) }
 
   if @raw < 0 { return zero }
   saturate(round_root(u64(@raw) * scale, rounding))
@@ -118,7 +124,7 @@ pub inline fn Fixed.sqrt(self, rounding: Round) -> Fixed {
 // The length of the vector (x, y). The squares stay at double width, so this is right even where
 // `mul` would saturate them or round them to zero.
 pub inline fn hypot(x: Fixed, y: Fixed, rounding: Round) -> Fixed {
-  claim result.raw
+  tested claim result.raw
     == exact.clamped(exact.rounded_root(u64(x.raw * x.raw + y.raw * y.raw), rounding))
 
   across = u64(x.raw.abs())
@@ -128,7 +134,7 @@ pub inline fn hypot(x: Fixed, y: Fixed, rounding: Round) -> Fixed {
 
 // Rounds to a whole number. That can be 32768, which an Int holds and a Fixed doesn't.
 pub inline fn Fixed.to_int(self, rounding: Round) -> Int {
-  claim result == exact.rounded(@raw, 65536, rounding)
+  tested claim result == exact.rounded(@raw, 65536, rounding)
 
   drop_fraction(@raw, rounding)
 }
@@ -136,25 +142,39 @@ pub inline fn Fixed.to_int(self, rounding: Round) -> Int {
 // Enough for the product of any two raw values.
 type DoubleWidth = Int where -(1 << 62) <= it <= 1 << 62
 
-// Divides by the scale. A shift always rounds toward minus infinity, so each mode first adds just
-// enough to carry the fractions that it rounds the other way.
-inline fn drop_fraction(wide: DoubleWidth, rounding: Round) -> Int {
-  half = scale / 2
-  bias = match rounding {
-    :floor => 0
-    :ceiling => scale - 1
-    :down => if wide < 0 { scale - 1 } else { 0 }
-    :up => if wide < 0 { 0 } else { scale - 1 }
-    :half_down => half - Int(wide >= 0)
-    :half_up => half - Int(wide < 0)
-    :half_even => half - 1 + ((wide >> fraction_bits) & 1)
-  }
+// What to add to a number so that a shift, which always rounds toward minus infinity, carries the
+// fractions that a mode rounds the other way. It's data and not a `match`, so that a mode that's
+// picked as the game runs costs no branch.
+data Bias { always: i32, if_negative: i32 = 0, if_odd: i32 = 0 }
 
-  (wide + bias) >> fraction_bits
+const biases: [Bias; 7] = biases_by_mode()
+
+fn biases_by_mode() -> [Bias; 7] {
+  var by_mode = [Bias { always: 0 }; 7]
+  for rounding in Round.all { by_mode[Int(rounding)] = bias_of(rounding) }
+  by_mode
+}
+
+table bias_of(rounding: Round) -> Bias {
+  :floor     => Bias { always: 0 }
+  :ceiling   => Bias { always: scale - 1 }
+  :down      => Bias { always: 0, if_negative: scale - 1 }
+  :up        => Bias { always: scale - 1, if_negative: 1 - scale }
+  :half_down => Bias { always: scale / 2 - 1, if_negative: 1 }
+  :half_up   => Bias { always: scale / 2, if_negative: -1 }
+  :half_even => Bias { always: scale / 2 - 1, if_odd: 1 }
+}
+
+inline fn Bias.for_sign_of(self, number: Int) -> Int { @always + ((number >> 63) & @if_negative) }
+
+// Divides by the scale.
+inline fn drop_fraction(wide: DoubleWidth, rounding: Round) -> Int {
+  bias = biases[Int(rounding)]
+  (wide + bias.for_sign_of(wide) + ((wide >> fraction_bits) & bias.if_odd)) >> fraction_bits
 }
 
 inline fn round_root(square: u64, rounding: Round) -> Int {
-  claim result == exact.rounded_root(square, rounding)
+  tested claim result == exact.rounded_root(square, rounding)
 
   (root, remainder) = root_by_digits(square)
   prove root == square.isqrt()
@@ -172,7 +192,7 @@ inline fn round_root(square: u64, rounding: Round) -> Int {
 // Returns the whole part of a square root, and what's left of the square. It's the longhand method
 // in binary: each pass brings down two bits of the square, and finds one bit of the root.
 fn root_by_digits(square: u64) -> (Int, Int) {
-  claim result.0 * result.0 + result.1 == square and 0 <= result.1 <= 2 * result.0
+  tested claim result.0 * result.0 + result.1 == square and 0 <= result.1 <= 2 * result.0
 
   var root = 0, remainder = 0
   for place in reverse 0..(square.bit_width() + 1) / 2 {
@@ -192,8 +212,15 @@ fn root_by_digits(square: u64) -> (Int, Int) {
   (root, remainder)
 }
 
+// Few results saturate, so a branch is cheaper than clamping them all.
 inline fn saturate(raw: Int) -> Fixed {
-  Fixed { raw: i32(raw.clamp(i32.min_value(), i32.max_value())) }
+  if i32.of(raw) is some(fitting) { return Fixed { raw: fitting } }
+  hint.cold_path()
+  end_toward(raw)
+}
+
+inline fn end_toward(direction: Int) -> Fixed {
+  Fixed { raw: i32(direction >> 63) ^ i32.max_value() }
 }
 
 // Prints the exact value, which takes up to 16 decimal places.
