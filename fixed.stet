@@ -88,29 +88,28 @@ pub inline fn from_ratio(numerator: i32, denominator: i32, rounding: Round) -> F
   tested claim result.raw == exact.quotient(numerator, denominator, rounding)
 
   if denominator == 0 {
-    return if numerator > 0 { highest } else if numerator < 0 { lowest } else { zero }
+    hint.cold_path()
+    return if numerator == 0 { zero } else { end_toward(numerator) }
   }
 
-  is_negative = (numerator < 0) != (denominator < 0)
-  dividend = Int(numerator.abs()) * scale
-  divisor = Int(denominator.abs())
-  truncated = dividend / divisor
-  remainder = dividend % divisor
+  // The quotient has spare bits below its last place, which nearly always settle the rounding.
+  dividend = Int(numerator) * (scale << spare_bits)
+  var fine = dividend / denominator
+  signs = numerator ^ denominator
+  bias = biases[Int(rounding)]
+  if fine & ((1 << spare_bits) - 1) == bias.turning_point >> 1 {
+    hint.cold_path()
 
-  rounds_away = match rounding {
-    :floor => is_negative & (remainder > 0)
-    :ceiling => (not is_negative) & (remainder > 0)
-    :down => false
-    :up => remainder > 0
-    :half_down => 2 * remainder > divisor
-    :half_up => 2 * remainder >= divisor
-    :half_even => 2 * remainder + (truncated & 1) > divisor
+    // If the division cut something off, the truth is just past that point, away from zero.
+    is_exact = fine * denominator == dividend
+    fine += if is_exact { (fine >> spare_bits) & bias.if_odd } else { (signs >> 31) | 1 }
   }
 
-  magnitude = truncated + Int(rounds_away)
-  proof exact.rounded_by_magnitude(dividend, divisor, truncated, remainder, rounding)
-  saturate(if is_negative { -magnitude } else { magnitude })
+  saturate((fine + (bias.for_sign_of(signs) >> 1)) >> spare_bits)
 }
+
+// A quotient has room for one bit less than a product has, so it uses half of each bias.
+const spare_bits = fraction_bits - 1
 
 // The square root of a negative number is zero.
 pub inline fn Fixed.sqrt(self, rounding: Round) -> Fixed {
@@ -145,8 +144,14 @@ type DoubleWidth = Int where -(1 << 62) <= it <= 1 << 62
 // What to add to a number so that a shift, which always rounds toward minus infinity, carries the
 // fractions that a mode rounds the other way. It's data and not a `match`, so that a mode that's
 // picked as the game runs costs no branch.
-data Bias { always: i32, if_negative: i32 = 0, if_odd: i32 = 0 }
+data Bias {
+  always: i32,
+  if_negative: i32 = 0,
+  if_odd: i32 = 0,
+  turning_point: i32 = 0,  // the fraction at which the answer changes
+}
 
+const half = scale / 2
 const biases: [Bias; 7] = biases_by_mode()
 
 fn biases_by_mode() -> [Bias; 7] {
@@ -160,9 +165,9 @@ table bias_of(rounding: Round) -> Bias {
   :ceiling   => Bias { always: scale - 1 }
   :down      => Bias { always: 0, if_negative: scale - 1 }
   :up        => Bias { always: scale - 1, if_negative: 1 - scale }
-  :half_down => Bias { always: scale / 2 - 1, if_negative: 1 }
-  :half_up   => Bias { always: scale / 2, if_negative: -1 }
-  :half_even => Bias { always: scale / 2 - 1, if_odd: 1 }
+  :half_down => Bias { always: half - 1, if_negative: 1, turning_point: half }
+  :half_up   => Bias { always: half, if_negative: -1, turning_point: half }
+  :half_even => Bias { always: half - 1, if_odd: 1, turning_point: half }
 }
 
 inline fn Bias.for_sign_of(self, number: Int) -> Int { @always + ((number >> 63) & @if_negative) }

@@ -118,6 +118,18 @@ test quotients {
   1, i32.min_value() => [-1, 0, 0, -1, 0, 0, 0]
 }
 
+// A divisor this large leaves less over than the quotient's spare bits can show.
+test "a quotient that's barely past a whole number or a tie is rounded as one that's past it" {
+  divisor = each(i32.max_value(), 1_000_000_007, 65_537, 131_071)
+  for halves in 0..300 {
+    below = i32(halves * Int(divisor) / 131_072)
+    for a in [below, below + 1, -below, -below - 1] {
+      expect_plain_quotients(a, divisor)
+      expect_plain_quotients(a, -divisor)
+    }
+  }
+}
+
 test "a quotient that doesn't fit saturates" {
   mode = each(Round.all)
   expect lowest.div(one.neg(), mode) == highest and lowest.div(lowest, mode) == one
@@ -167,6 +179,15 @@ fn plain_root(square: i128, rounding: Round) -> Fixed {
   })))
 }
 
+fn expect_plain_quotients(a: i32, b: i32) {
+  require b != 0
+
+  for mode in Round.all {
+    expect of_raw(a).div(of_raw(b), mode) == plain_ratio(a, 65_536, b, mode)
+    expect from_ratio(a, b, mode) == plain_ratio(a, 65_536, b, mode)
+  }
+}
+
 fn expect_plain_answers(a: i32, b: i32) {
   for mode in Round.all {
     expect of_raw(a).mul(of_raw(b), mode) == plain_ratio(a, b, 65_536, mode)
@@ -175,12 +196,9 @@ fn expect_plain_answers(a: i32, b: i32) {
     if a >= 0 {
       expect of_raw(a).sqrt(mode) == plain_root(i128(a) * 65_536, mode)
     }
-
-    if b != 0 {
-      expect of_raw(a).div(of_raw(b), mode) == plain_ratio(a, 65_536, b, mode)
-      expect from_ratio(a, b, mode) == plain_ratio(a, 65_536, b, mode)
-    }
   }
+
+  if b != 0 { expect_plain_quotients(a, b) }
 }
 
 test "edge values get the plain version's answers" {
