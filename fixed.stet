@@ -9,6 +9,7 @@ pub module
 
 import hint
 import ./exact
+import ./root
 
 must not panic
 
@@ -116,8 +117,7 @@ pub inline fn Fixed.sqrt(self, rounding: Round) -> Fixed {
   tested claim result.raw
     == if @raw < 0 { 0 } else { exact.rounded_root(u64(@raw * 65536), rounding) }
 
-  if @raw < 0 { return zero }
-  saturate(round_root(u64(@raw) * scale, rounding))
+  Fixed { raw: i32(root.of_scaled(u32(max(@raw, 0)), rounding)) }
 }
 
 // The length of the vector (x, y). The squares stay at double width, so this is right even where
@@ -126,9 +126,13 @@ pub inline fn hypot(x: Fixed, y: Fixed, rounding: Round) -> Fixed {
   tested claim result.raw
     == exact.clamped(exact.rounded_root(u64(x.raw * x.raw + y.raw * y.raw), rounding))
 
-  across = u64(x.raw.abs())
-  along = u64(y.raw.abs())
-  saturate(round_root(across * across + along * along, rounding))
+  square = u64(Int(x.raw) * x.raw) + u64(Int(y.raw) * y.raw)
+  if square > root.largest_square {
+    hint.cold_path()
+    return highest
+  }
+
+  saturate(root.of(Int(square), rounding))
 }
 
 // Rounds to a whole number. That can be 32768, which an Int holds and a Fixed doesn't.
@@ -176,45 +180,6 @@ inline fn Bias.for_sign_of(self, number: Int) -> Int { @always + ((number >> 63)
 inline fn drop_fraction(wide: DoubleWidth, rounding: Round) -> Int {
   bias = biases[Int(rounding)]
   (wide + bias.for_sign_of(wide) + ((wide >> fraction_bits) & bias.if_odd)) >> fraction_bits
-}
-
-inline fn round_root(square: u64, rounding: Round) -> Int {
-  tested claim result == exact.rounded_root(square, rounding)
-
-  (root, remainder) = root_by_digits(square)
-  prove root == square.isqrt()
-
-  // The midpoint's square is root² + root + 1/4. That isn't a whole number, so there are no ties.
-  rounds_up = match rounding {
-    :floor | :down => false
-    :ceiling | :up => remainder > 0
-    :half_down | :half_up | :half_even => remainder > root
-  }
-
-  root + Int(rounds_up)
-}
-
-// Returns the whole part of a square root, and what's left of the square. It's the longhand method
-// in binary: each pass brings down two bits of the square, and finds one bit of the root.
-fn root_by_digits(square: u64) -> (Int, Int) {
-  tested claim result.0 * result.0 + result.1 == square and 0 <= result.1 <= 2 * result.0
-
-  var root = 0, remainder = 0
-  for place in reverse 0..(square.bit_width() + 1) / 2 {
-    // The root has one bit for each pass so far, which is why nothing here overflows.
-    invariant 0 <= remainder <= 2 * root and root < 1 << (32 - place)
-    invariant root * root + remainder == square / (1 << (2 * place))
-
-    remainder = 4 * remainder + Int((square >> (2 * place)) & 3)
-
-    // A next digit of 1 adds this much more to the root's square than a 0 does.
-    cost = 4 * root + 1
-    fits = remainder >= cost
-    remainder = if fits { remainder - cost } else { remainder }
-    root = 2 * root + Int(fits)
-  }
-
-  (root, remainder)
 }
 
 // Few results saturate, so a branch is cheaper than clamping them all.

@@ -1,0 +1,111 @@
+// Square roots of whole numbers, found digit by digit without floats.
+//
+// It's the longhand method, with digits of about 12 bits. The first digit is looked up. For each
+// one after it, more of the square is brought down, and the remainder is divided by twice the root
+// so far. As on paper, that's only a trial division, by the root's first digit, so a digit may be a
+// little off. The next digit makes up for it, and the last is checked against the whole square.
+import ./exact
+
+// The root of number * 65536, for which two digits are enough.
+pub inline fn of_scaled(number: u32, rounding: Round) -> Int {
+  tested claim result == exact.rounded_root(u64(number) * 65536, rounding)
+
+  shift = number.leading_zeros() & 30
+  aligned = number << shift
+  settle(Int(number) << 16, two_digits(aligned), shift / 2 + 1, rounding)
+}
+
+// The root of anything larger is past the end of a Fixed's range.
+pub const largest_square = (1 << 62) - 1
+
+pub inline fn of(square: Int, rounding: Round) -> Int {
+  require 0 <= square <= largest_square
+
+  tested claim result == exact.rounded_root(u64(square), rounding)
+
+  shift = u64(square).leading_zeros() & 62
+  settle(square, three_digits(u64(square) << shift), shift / 2 + 1, rounding)
+}
+
+// Returns the root of aligned * 2^18, less than 1 too high and less than 2 too low. A square is
+// aligned when it's zero, or one of its top two bits is set.
+inline fn two_digits(aligned: u32) -> Int {
+  first = first_digits[aligned >> 20]
+  root = Int(first.root)
+  remainder = Int(aligned) - root * root
+  (root << 9) + ((remainder * first.reciprocal) >> 23)
+}
+
+// Returns the root of aligned * 4, within the same limits.
+inline fn three_digits(aligned: u64) -> Int {
+  root = two_digits(u32(aligned >> 32))
+  remainder = Int(aligned >> 14) - root * root
+  (root << 8) + ((remainder * first_digits[Int(aligned >> 52)].reciprocal) >> 33)
+}
+
+// Drops the spare bits of the digits, which leaves the answer or the number just below it, and
+// then asks the square which of them it is.
+inline fn settle(square: Int, digits: Int, spare_bits: Int, rounding: Round) -> Int {
+  threshold = Int(thresholds[Int(rounding)])
+  below = (digits + (1 - threshold)) >> spare_bits
+  below + Int(square > below * (below + threshold))
+}
+
+// A root is rounded up past r when its square is more than r * (r + threshold). The midpoint's
+// square is r² + r + 1/4. That isn't a whole number, so there are no ties.
+table threshold_of(rounding: Round) -> u8 {
+  :ceiling or :up                      => 0
+  :half_down or :half_up or :half_even => 1
+  :floor or :down                      => 2
+}
+
+const thresholds: [u8; 7] = thresholds_by_mode()
+
+fn thresholds_by_mode() -> [u8; 7] {
+  var by_mode = [u8(0); 7]
+  for rounding in Round.all { by_mode[Int(rounding)] = threshold_of(rounding) }
+  by_mode
+}
+
+data FirstDigit {
+  root: u16,        // the digit, in its place at the top of a 16-bit root
+  reciprocal: u16,  // about 2^31 / root, so that a trial division is a product
+}
+
+// By the top 12 bits of an aligned square. It's worked out when the program is built.
+const first_digits: [FirstDigit; 4096] = work_out_first_digits()
+
+fn work_out_first_digits() -> [FirstDigit; 4096] {
+  var digits = [FirstDigit { root: 0, reciprocal: 0 }; 4096]
+  for top in 1024..4096 {
+    // The root of the middle one of the squares that start this way, with 10 bits to spare.
+    middle = root_by_bits(u64(2 * top + 1) << 31).0
+    digit = min((middle + 512) >> 10, 4095)
+    digits[top] = FirstDigit { root: u16(digit << 4), reciprocal: u16((1 << 37) / middle) }
+  }
+
+  digits
+}
+
+// Returns the whole part of a square root, and what's left of the square. It's the longhand method
+// in binary: each pass brings down two bits of the square, and finds one bit of the root.
+fn root_by_bits(square: u64) -> (Int, Int) {
+  claim result.0 * result.0 + result.1 == square and 0 <= result.1 <= 2 * result.0
+
+  var root = 0, remainder = 0
+  for place in reverse 0..(square.bit_width() + 1) / 2 {
+    // The root has one bit for each pass so far, which is why nothing here overflows.
+    invariant 0 <= remainder <= 2 * root and root < 1 << (32 - place)
+    invariant root * root + remainder == square / (1 << (2 * place))
+
+    remainder = 4 * remainder + Int((square >> (2 * place)) & 3)
+
+    // A next digit of 1 adds this much more to the root's square than a 0 does.
+    cost = 4 * root + 1
+    fits = remainder >= cost
+    remainder = if fits { remainder - cost } else { remainder }
+    root = 2 * root + Int(fits)
+  }
+
+  (root, remainder)
+}
