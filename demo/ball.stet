@@ -10,8 +10,8 @@ const step_time: Fixed = fixed.from_ratio(1, steps_per_second, nearest)
 
 // What friction takes from the speed in a step, and what a slope adds. A slope is the stronger, so
 // the ball can't stop on one.
-const friction: Fixed = fixed.from_ratio(3, steps_per_second, nearest)
-const slope_pull: Fixed = fixed.from_ratio(12, steps_per_second, nearest)
+pub const friction: Fixed = fixed.from_ratio(3, steps_per_second, nearest)
+pub const slope_pull: Fixed = fixed.from_ratio(12, steps_per_second, nearest)
 
 const hardest_putt: Fixed = fixed.from_int(26)
 
@@ -89,7 +89,7 @@ pub fn Ball.step(edit self) uses nothing {
   }
 }
 
-fn slowed(velocity: Vec) -> Vec {
+pub fn slowed(velocity: Vec) -> Vec {
   speed = velocity.length()
   if speed <= friction { return plane.still }
   velocity.mul(speed.sub(friction).div(speed, nearest))

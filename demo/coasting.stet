@@ -1,0 +1,95 @@
+// The arithmetic of a step in which the ball meets nothing. It gives ball.stet's answers, on raw
+// values, but stays within 32 bits and has no branches, so that it can run in a vector's lanes.
+//
+// A lane can't skip its turn, so these also get values that they weren't made for. They wrap then,
+// and the caller throws the answer away.
+import ./ball
+
+const friction: i32 = ball.friction.raw
+
+// These are the limits of a velocity's larger part. Below the first, friction may stop the ball,
+// and from the second, which is 32 tiles a second, the remainders don't fit.
+pub const slowest: i32 = friction + 64
+pub const too_fast: i32 = 1 << 21
+
+// A speed is found from an estimate, which has to be within this of the truth.
+pub const leeway: i32 = 32
+
+pub inline fn magnitude(n: i32) -> i32 { max(n, 0 -% n) }
+
+pub inline fn can_coast(vx: i32, vy: i32) -> Bool {
+  u32.wrap(max(magnitude(vx), magnitude(vy)) -% slowest) < u32(too_fast - slowest)
+}
+
+// Makes an estimate that's good for this velocity out of one from before a slope pulled on it.
+pub inline fn estimate_on_slope(vx: i32, vy: i32, earlier: i32) -> i32 {
+  // This works in sixteenths, where ten digits cover a pull in either direction.
+  least = max((earlier -% (ball.slope_pull.raw + 4 * leeway)) >> 4, 0)
+  (root, _) = last_digits(magnitude(vx) >> 4, magnitude(vy) >> 4, least, 10)
+  (root <<% 4) +% leeway
+}
+
+// The length of a velocity, to the nearest.
+pub inline fn speed(vx: i32, vy: i32, estimate: i32) -> i32 {
+  (root, remainder) = last_digits(vx, vy, estimate -% leeway, 6)
+  root +% i32(remainder > root)
+}
+
+// The length that a velocity will have after friction, to within `leeway`.
+pub inline fn next_estimate(speed: i32) -> i32 { speed -% friction }
+
+// Returns the whole part of the root of x² + y², and what's left of the square, given that the root
+// is less than 2^count above `least`. It finds the difference by binary digits. The squares are
+// meant to wrap, since what's left of them fits.
+inline fn last_digits(x: i32, y: i32, least: i32, count: Int) -> (i32, i32) {
+  var remainder = x *% x +% y *% y -% least *% least, root = least <<% count
+  for place in reverse 0..count {
+    // `root` is the root so far times 2^(place + 1).
+    bit = i32(1) << (2 * place)
+    cost = root +% bit
+    fits = remainder >= cost
+    remainder = if fits { remainder -% cost } else { remainder }
+    root = if fits { (root >> 1) +% bit } else { root >> 1 }
+  }
+
+  (root, remainder)
+}
+
+// The share of a speed that friction takes, which is friction / speed to the nearest. A tie would
+// need a speed of over 1,000 tiles a second.
+pub inline fn loss_at(speed: i32) -> i32 {
+  dividend = u32.wrap((friction << 16) +% (speed >> 1))
+  high = divide_byte(dividend >> 8, u32.wrap(speed))
+  low = divide_byte((high & ~u32(255)) | (dividend & 255), u32.wrap(speed))
+  i32.wrap(((high & 255) << 8) | (low & 255))
+}
+
+// Long division, two bits at a time, where the quotient fits in a byte. Returns the remainder times
+// 256 plus the quotient.
+inline fn divide_byte(dividend: u32, divisor: u32) -> u32 {
+  // Taking this away takes the divisor from the remainder, and adds 1 to the quotient. One time too
+  // many wraps around to a large number, which `min` passes over.
+  once = (divisor <<% 8) -% 1
+  twice = once +% once
+  var both = dividend
+  for _ in 0..4 {
+    both = both <<% 2
+    both = min(min(both, both -% once), min(both -% twice, both -% (twice +% once)))
+  }
+
+  both
+}
+
+// One part of a velocity times 1 - loss, with a tie going to the even number.
+pub inline fn slowed(part: i32, loss: i32) -> i32 {
+  change = 0 -% part *% loss
+  below = part +% (change >> 16)
+  below +% (((change & 0xffff) + 0x7fff + (below & 1)) >> 16)
+}
+
+const step_bits = ball.steps_per_second.trailing_zeros()
+
+// How far one part of a velocity goes in a step, rounded in the same way.
+pub inline fn travel(part: i32) -> i32 {
+  (part +% (ball.steps_per_second / 2 - 1) +% ((part >> step_bits) & 1)) >> step_bits
+}
