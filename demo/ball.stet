@@ -18,7 +18,7 @@ const hardest_putt: Fixed = fixed.from_int(26)
 // The share of its speed toward an obstacle that the ball keeps when it bounces.
 const bounciness: Fixed = fixed.from_ratio(3, 4, nearest)
 
-const cup_radius: Fixed = fixed.from_ratio(3, 5, nearest)
+pub const cup_radius: Fixed = fixed.from_ratio(3, 5, nearest)
 
 // A ball that's any faster skips over the cup.
 const fastest_drop: Fixed = fixed.from_int(8)
@@ -61,6 +61,13 @@ pub type Ball {
 
 pub fn Ball.on_tee() -> Ball { Ball { position: course.tee } }
 
+// A ball that's in the middle of a putt.
+pub fn Ball.in_motion(position: Vec, velocity: Vec, sails: Degrees) -> Ball {
+  require course.tile_at(position) != :wall
+
+  Ball { position, velocity, state: :rolling, sails }
+}
+
 pub fn Ball.strike(edit self, putt: Putt) {
   require @state is :stopped
 
@@ -71,6 +78,7 @@ pub fn Ball.strike(edit self, putt: Putt) {
 }
 
 // Moves the ball on by one step. It uses no port, so only the ball itself decides what happens.
+// volley.stet has its own version of a step that meets nothing, which has to change with this one.
 pub fn Ball.step(edit self) uses nothing {
   require @state is :rolling
 

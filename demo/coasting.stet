@@ -4,6 +4,7 @@
 // A lane can't skip its turn, so these also get values that they weren't made for. They wrap then,
 // and the caller throws the answer away.
 import ./ball
+import ./plane { magnitude }
 
 const friction: i32 = ball.friction.raw
 
@@ -14,8 +15,6 @@ pub const too_fast: i32 = 1 << 21
 
 // A speed is found from an estimate, which has to be within this of the truth.
 pub const leeway: i32 = 32
-
-pub inline fn magnitude(n: i32) -> i32 { max(n, 0 -% n) }
 
 pub inline fn can_coast(vx: i32, vy: i32) -> Bool {
   u32.wrap(max(magnitude(vx), magnitude(vy)) -% slowest) < u32(too_fast - slowest)

@@ -45,11 +45,49 @@ fn read_tile(symbol: u8) -> Tile {
   Tile.all.first_where(tile => tile.symbol == symbol) else panic("the plan has an unknown tile")
 }
 
+pub fn tile_at(point: Vec) -> Tile { tile_in(point.x.to_int(:floor), point.y.to_int(:floor)) }
+
 // Everything outside the map is wall.
-pub fn tile_at(point: Vec) -> Tile {
-  column = point.x.to_int(:floor)
-  row = point.y.to_int(:floor)
+fn tile_in(column: Int, row: Int) -> Tile {
   if 0 <= column < width and 0 <= row < height { tiles[row * width + column] } else { :wall }
+}
+
+// A rectangle of tiles that are all the same. Its right and bottom edges are just outside it.
+pub data Patch { left: u8, top: u8, right: u8, bottom: u8 }
+
+// A large patch that has this point in it.
+pub fn patch_at(point: Vec) -> Patch {
+  require tile_at(point) != :wall
+
+  patches[point.y.to_int(:floor) * width + point.x.to_int(:floor)]
+}
+
+const patches: List<Patch> = List.filled_by(tiles.size, at => patch_around(at % width, at / width))
+
+// Pushes out each side in turn, for as long as any of them will go.
+fn patch_around(column: Int, row: Int) -> Patch {
+  tile = tile_in(column, row)
+  var left = column, top = row, right = column + 1, bottom = row + 1
+  if tile is not :wall {
+    for _ in 0..max(width, height) {
+      if is_all(tile, left - 1, top, left, bottom) { left -= 1 }
+      if is_all(tile, right, top, right + 1, bottom) { right += 1 }
+      if is_all(tile, left, top - 1, right, top) { top -= 1 }
+      if is_all(tile, left, bottom, right, bottom + 1) { bottom += 1 }
+    }
+  }
+
+  Patch { left: u8(left), top: u8(top), right: u8(right), bottom: u8(bottom) }
+}
+
+fn is_all(tile: Tile, left: Int, top: Int, right: Int, bottom: Int) -> Bool {
+  for row in top..bottom {
+    for column in left..right {
+      if tile_in(column, row) != tile { return false }
+    }
+  }
+
+  true
 }
 
 pub fn middle_of(column: Int, row: Int) -> Vec { Vec { x: middle(column), y: middle(row) } }

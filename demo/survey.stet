@@ -1,6 +1,7 @@
 // Tries many putts from one spot. It gives the player a hint, and it's also the benchmark and the
 // check that two machines agree on every path.
 import ./ball { Ball, Putt }
+import ./volley { Volley }
 
 pub data Survey {
   putts: Int = 0,
@@ -14,29 +15,45 @@ pub data Survey {
 pub fn of(lie: Ball, spacing: Int) -> Survey {
   require lie.state is :stopped, spacing >= 1
 
-  var survey = Survey {}
-  for power in 1..=100 by spacing {
-    for aim in 0..360 by spacing { survey.try_putt(lie, Putt { aim, power }) }
+  grid = Grid { spacing }
+  var survey = Survey {}, volley = Volley()
+  for number in 0..grid.volley_count() {
+    volley.play(lie, grid.putts_of(number))
+    survey.add(volley)
   }
 
   survey
 }
 
-fn Survey.try_putt(edit self, lie: Ball, putt: Putt) {
-  var ball = lie
-  ball.strike(putt)
-  while ball.state is :rolling {
-    ball.step()
-    @steps += 1
-    for part in [ball.position.x, ball.position.y, ball.velocity.x, ball.velocity.y] {
-      @fingerprint = (@fingerprint ^ u32.wrap(part.raw)) *% 0x100_0000_01b3
-    }
-  }
+// The putts to try, in order of power and then of aim.
+data Grid { spacing: Int where it >= 1 }
 
-  @putts += 1
-  if ball.state is :holed {
-    @holed += 1
-    @hint = @hint else putt
+fn Grid.aim_count(self) -> Int { 360.ceil_div(@spacing) }
+fn Grid.putt_count(self) -> Int { @aim_count() * 100.ceil_div(@spacing) }
+fn Grid.volley_count(self) -> Int { @putt_count().ceil_div(volley.lanes) }
+
+fn Grid.putts_of(self, volley_number: Int) -> List<Putt> {
+  first = volley_number * volley.lanes
+  aims = @aim_count()
+  List.filled_by(min(volley.lanes, @putt_count() - first), lane => {
+    Putt { aim: (first + lane) % aims * @spacing, power: 1 + (first + lane) / aims * @spacing }
+  })
+}
+
+fn Survey.add(edit self, volley: Volley) {
+  for lane, putt in volley.putts {
+    for frame in volley.path()[..volley.steps[lane]] {
+      for row in frame.rows {
+        @fingerprint = (@fingerprint ^ u32.wrap(row[lane])) *% 0x100_0000_01b3
+      }
+    }
+
+    @putts += 1
+    @steps += volley.steps[lane]
+    if volley.is_holed[lane] {
+      @holed += 1
+      @hint = @hint else putt
+    }
   }
 }
 

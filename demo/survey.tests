@@ -1,7 +1,68 @@
+// The plain version plays one putt at a time.
+fn plain_survey(lie: Ball, spacing: Int) -> Survey {
+  require lie.state is :stopped, spacing >= 1
+
+  var survey = Survey {}
+  for power in 1..=100 by spacing {
+    for aim in 0..360 by spacing { survey.try_putt(lie, Putt { aim, power }) }
+  }
+
+  survey
+}
+
+fn Survey.try_putt(edit self, lie: Ball, putt: Putt) {
+  var ball = lie
+  ball.strike(putt)
+  while ball.state is :rolling {
+    ball.step()
+    @steps += 1
+    for part in [ball.position.x, ball.position.y, ball.velocity.x, ball.velocity.y] {
+      @fingerprint = (@fingerprint ^ u32.wrap(part.raw)) *% 0x100_0000_01b3
+    }
+  }
+
+  @putts += 1
+  if ball.state is :holed {
+    @holed += 1
+    @hint = @hint else putt
+  }
+}
+
 // These numbers may only change with the course or the physics. test/demo.sh has the same check of
 // the optimized build.
 test "the same putts follow the same paths as they always have" {
   survey = of(Ball.on_tee(), spacing: 9)
   expect survey.putts == 480 and survey.steps == 202_170
   expect survey.fingerprint == 0x1a9e194ff9d27320
+}
+
+fn lie_after(putts: [Putt]) -> Ball {
+  var lie = Ball.on_tee()
+  for putt in putts {
+    var ball = copy lie
+    ball.strike(putt)
+    while ball.state is :rolling { ball.step() }
+    if ball.state is :stopped { lie = ball }
+  }
+
+  lie
+}
+
+test "a survey is the plain one, from beside the cup and the windmill, and with any spacing" {
+  lie = lie_after(
+    each(
+      [Putt { aim: 351, power: 68, sails: 20 }],
+      [Putt { aim: 0, power: 60 }, Putt { aim: 30, power: 45 }],
+    )
+  )
+  spacing = each(23, 99, 100, 359, 360, Int.max_value())
+  expect of(lie, spacing) == plain_survey(lie, spacing)
+}
+
+type Approach = List<Putt> where it.size <= 4
+
+test "a survey is the plain one, from any lie" (putts: Approach, extra: u8) {
+  lie = lie_after(putts)
+  spacing = 45 + extra % 55
+  expect of(lie, spacing) == plain_survey(lie, spacing)
 }

@@ -1,7 +1,7 @@
 // The windmill lies flat, so its four sails sweep the gateway like a revolving door.
 import fixed { Fixed }
 import ./course
-import ./plane { Degrees, Vec, nearest }
+import ./plane { Degrees, Vec, magnitude, nearest }
 
 pub const hub: Vec = course.middle_of(16, 5)
 pub const sail_length: Fixed = fixed.from_ratio(11, 4, nearest)
@@ -38,4 +38,21 @@ pub fn each_touch(angle: Degrees, point: Vec, visit: fn(Touch)) {
     distance = gap.length()
     if distance < contact { visit(Touch { normal: gap.div(distance), lever }) }
   }
+}
+
+// A rough test on raw values, for a vector's lanes. If it's false, `each_touch` finds nothing. It
+// wraps for a point that's far off the course.
+pub inline fn is_in_reach(x: i32, y: i32) -> Bool {
+  max(magnitude(x -% hub.x.raw), magnitude(y -% hub.y.raw)) < reach.raw
+}
+
+// A closer test of the same kind, where the first sail points `along`.
+pub inline fn may_touch(along: Vec, x: i32, y: i32) -> Bool {
+  // Dropping these bits keeps the products within 32, and moves a point by less than the margin.
+  margin = 2048
+  (dx, dy) = ((x -% hub.x.raw) >> 10, (y -% hub.y.raw) >> 10)
+  (ax, ay) = (along.x.raw >> 4, along.y.raw >> 4)
+  out = magnitude(dx *% ax +% dy *% ay) >> 2
+  aside = magnitude(dx *% ay -% dy *% ax) >> 2
+  (min(out, aside) < contact.raw + margin) & (max(out, aside) < reach.raw + margin)
 }

@@ -1,0 +1,175 @@
+// Plays 16 putts side by side, one in each lane of a vector, and keeps their paths.
+//
+// The lanes only know how to coast. When a ball may have met a wall, a sail or the cup, or is about
+// to stop, that step is done again by a real Ball.
+import fixed { Fixed }
+import masks
+import ./ball { Ball, Putt }
+import ./coasting
+import ./course
+import ./plane { Degrees, Vec, magnitude }
+import ./windmill
+
+pub const lanes = 16
+type Lane = Int where 0 <= it < lanes
+
+// A raw value for each ball.
+type Row = [i32; lanes]
+const zeros: Row = [0; lanes]
+
+// Every ball's x, y, and velocity in x and y, at one moment.
+pub data Frame { rows: [Row; 4] }
+
+fn Frame.position(self, lane: Lane) -> Vec { vector(@rows[0][lane], @rows[1][lane]) }
+fn Frame.velocity(self, lane: Lane) -> Vec { vector(@rows[2][lane], @rows[3][lane]) }
+
+fn vector(x: i32, y: i32) -> Vec { Vec { x: Fixed { raw: x }, y: Fixed { raw: y } } }
+
+// The patch that each ball is on, and what its slope adds to a velocity in a step.
+data Ground {
+  left: Row = zeros,
+  top: Row = zeros,
+  right: Row = zeros,
+  bottom: Row = zeros,
+  pull_x: Row = zeros,
+  pull_y: Row = zeros,
+}
+
+// One volley can be played again and again, and reuses its memory.
+pub type Volley {
+  pub readonly putts: List<Putt> = [],
+  pub readonly steps: [Size; lanes] = [0; lanes],  // 0 for a lane with no putt
+  pub readonly is_holed: [Bool; lanes] = [false; lanes],
+  frames: List<Frame> = [Frame { rows: [zeros; 4] }],  // the strike, and then each step
+  ground: Ground = Ground {},
+  estimates: Row = zeros,  // of each ball's speed
+  rolling: u16 = 0,        // a bit for each lane
+}
+
+pub fn Volley.new() -> Volley { Volley {} }
+
+// A frame for each step of the longest putt. A lane means nothing past its own last step.
+pub fn Volley.path(self) -> [Frame] { @frames[1..] }
+
+pub fn Volley.play(edit self, lie: Ball, take putts: List<Putt>) {
+  require lie.state is :stopped, 1 <= putts.size <= lanes
+  require putts.all(putt => putt.sails == putts[0].sails)  // The balls share one windmill.
+
+  @frames.truncate(1)
+  @steps = [0; lanes]
+  @is_holed = [false; lanes]
+  for lane, putt in putts {
+    var ball = lie
+    ball.strike(putt)
+    @rolling |= u16(1) << lane
+    @put(lane, ball)
+  }
+
+  sails = putts[0].sails
+  @putts = putts
+  while @rolling != 0 {
+    (strayed, doubtful) = @coast(sails)
+    var waiting = u64(strayed | doubtful)
+    while waiting != 0 {
+      lane = masks.first_set_bit(waiting)
+      waiting = masks.clear_first_set_bit(waiting)
+      @review_step(lane, is_doubtful: (doubtful >> lane) & 1 == 1, sails: sails)
+    }
+  }
+}
+
+// Keeps the lane's last step if it only crossed to another patch, and otherwise does it again.
+fn Volley.review_step(edit self, lane: Lane, is_doubtful: Bool, sails: Degrees) {
+  before = @frames.size - 2
+  from = @frames[before].position(lane)
+  to = @frames[before + 1].position(lane)
+  across = Vec { x: to.x, y: from.y }
+  if not is_doubtful and course.tile_at(across) != :wall and course.tile_at(to) != :wall {
+    @ground.put(lane, to)
+    return
+  }
+
+  var ball = Ball.in_motion(from, @frames[before].velocity(lane), (sails + before) % 360)
+  ball.step()
+  @put(lane, ball)
+}
+
+// Puts a ball into the latest frame.
+fn Volley.put(edit self, lane: Lane, ball: Ball) {
+  step = @frames.size - 1
+  edit rows = @frames[step].rows
+  for at, part in [ball.position.x, ball.position.y, ball.velocity.x, ball.velocity.y] {
+    rows[at][lane] = part.raw
+  }
+
+  if ball.state is :rolling {
+    @ground.put(lane, ball.position)
+    @estimates[lane] = ball.velocity.length().raw
+  } else {
+    @rolling &= ~(u16(1) << lane)
+    @steps[lane] = step
+    @is_holed[lane] = ball.state is :holed
+  }
+}
+
+fn Ground.put(edit self, lane: Lane, point: Vec) {
+  patch = course.patch_at(point)
+  pull = course.tile_at(point).downhill.mul(ball.slope_pull)
+  @left[lane] = fixed.from_int(patch.left).raw
+  @top[lane] = fixed.from_int(patch.top).raw
+  @right[lane] = fixed.from_int(patch.right).raw
+  @bottom[lane] = fixed.from_int(patch.bottom).raw
+  @pull_x[lane] = pull.x.raw
+  @pull_y[lane] = pull.y.raw
+}
+
+// Adds frames until a rolling ball needs a look. Returns the lanes that left their patches in the
+// last frame, and those whose step there may be wrong for some other reason.
+simd fn Volley.coast(edit self, sails: Degrees) -> (u16, u16) {
+  latest = @frames[@frames.size - 1].rows
+  var x = latest[0], y = latest[1], vx = latest[2], vy = latest[3], estimates = @estimates
+  (ground, rolling) = (@ground, @rolling)
+  is_sloping = rolling & masks.bitmask_x16(k => ground.pull_x[k] | ground.pull_y[k] != 0) != 0
+  loop {
+    var doubtful = u16(0)
+    if rolling & masks.bitmask_x16(k => windmill.is_in_reach(x[k], y[k])) != 0 {
+      along = windmill.sail((sails + @frames.size) % 360, 0)
+      doubtful = masks.bitmask_x16(k => windmill.may_touch(along, x[k], y[k]))
+    }
+
+    if is_sloping {
+      for k in 0..lanes {
+        vx[k] = vx[k] +% ground.pull_x[k]
+        vy[k] = vy[k] +% ground.pull_y[k]
+        estimates[k] = coasting.estimate_on_slope(vx[k], vy[k], estimates[k])
+      }
+    }
+
+    doubtful |= ~masks.bitmask_x16(k => coasting.can_coast(vx[k], vy[k]))
+    for k in 0..lanes {
+      speed = coasting.speed(vx[k], vy[k], estimates[k])
+      loss = coasting.loss_at(speed)
+      estimates[k] = coasting.next_estimate(speed)
+      vx[k] = coasting.slowed(vx[k], loss)
+      vy[k] = coasting.slowed(vy[k], loss)
+      x[k] = x[k] +% coasting.travel(vx[k])
+      y[k] = y[k] +% coasting.travel(vy[k])
+    }
+
+    @frames.push(Frame { rows: [x, y, vx, vy] })
+    doubtful |= masks.bitmask_x16(k => is_near_cup(x[k], y[k]))
+    strayed = ~masks.bitmask_x16(k => ground.has(k, x[k], y[k]))
+    if rolling & (strayed | doubtful) != 0 {
+      @estimates = estimates
+      return (rolling & strayed, rolling & doubtful)
+    }
+  }
+}
+
+inline fn is_near_cup(x: i32, y: i32) -> Bool {
+  max(magnitude(x -% course.cup.x.raw), magnitude(y -% course.cup.y.raw)) < ball.cup_radius.raw
+}
+
+inline fn Ground.has(self, lane: Lane, x: i32, y: i32) -> Bool {
+  (@left[lane] <= x) & (x < @right[lane]) & (@top[lane] <= y) & (y < @bottom[lane])
+}
