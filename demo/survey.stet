@@ -1,6 +1,7 @@
 // Tries many putts from one spot. It gives the player a hint, and it's also the benchmark and the
 // check that two machines agree on every path.
 import ./ball { Ball, Putt }
+import ./fingerprint { Hashing }
 import ./volley { Volley }
 
 pub data Survey {
@@ -16,10 +17,15 @@ pub fn of(lie: Ball, spacing: Int) -> Survey {
   require lie.state is :stopped, spacing >= 1
 
   grid = Grid { spacing }
-  var survey = Survey {}, volley = Volley()
+  var survey = Survey {}, volley = Volley(), hashings = [Hashing(), Hashing()], low = u32(0)
   for number in 0..grid.volley_count() {
     volley.play(lie, grid.putts_of(number))
-    survey.add(volley)
+    for at, edit hashing in hashings {
+      hashing.prepare(volley.groups[at])
+      hashing.find_starts(edit low)
+    }
+
+    survey.add(volley, hashings)
   }
 
   survey
@@ -40,16 +46,11 @@ fn Grid.putts_of(self, volley_number: Int) -> List<Putt> {
   })
 }
 
-fn Survey.add(edit self, volley: Volley) {
+fn Survey.add(edit self, volley: Volley, hashings: [Hashing; 2]) {
+  for at, hashing in hashings { hashing.finish(volley.groups[at], edit @fingerprint) }
   for lane, putt in volley.putts {
-    for frame in volley.path()[..volley.steps[lane]] {
-      for row in frame.rows {
-        @fingerprint = (@fingerprint ^ u32.wrap(row[lane])) *% 0x100_0000_01b3
-      }
-    }
-
     @putts += 1
-    @steps += volley.steps[lane]
+    @steps += volley.steps(lane)
     if volley.is_holed[lane] {
       @holed += 1
       @hint = @hint else putt

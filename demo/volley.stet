@@ -17,11 +17,23 @@ type Lane = Int where 0 <= it < lanes
 type Row = [i32; lanes]
 const zeros: Row = [0; lanes]
 
-// Every ball's x, y, and velocity in x and y, at one moment.
-pub data Frame { rows: [Row; 4] }
+// The paths are kept in two groups, since 8 is as many as the fingerprint takes at once.
+pub const group_size = lanes / 2
+type Member = Int where 0 <= it < group_size
 
-fn Frame.position(self, lane: Lane) -> Vec { vector(@rows[0][lane], @rows[1][lane]) }
-fn Frame.velocity(self, lane: Lane) -> Vec { vector(@rows[2][lane], @rows[3][lane]) }
+// A group's x, y, and velocity in x and y, at one moment.
+pub data Frame { rows: [[i32; group_size]; 4] = [[0; group_size]; 4] }
+
+fn Frame.position(self, member: Member) -> Vec { vector(@rows[0][member], @rows[1][member]) }
+fn Frame.velocity(self, member: Member) -> Vec { vector(@rows[2][member], @rows[3][member]) }
+
+pub data Group {
+  frames: List<Frame> = [Frame {}],             // the strike, and then each step
+  steps: [Size; group_size] = [0; group_size],  // 0 for a lane with no putt
+}
+
+// The frames after each step. A ball's part of them means nothing past its own last step.
+pub fn Group.path(self) -> [Frame] { @frames[1..] }
 
 fn vector(x: i32, y: i32) -> Vec { Vec { x: Fixed { raw: x }, y: Fixed { raw: y } } }
 
@@ -38,9 +50,8 @@ data Ground {
 // One volley can be played again and again, and reuses its memory.
 pub type Volley {
   pub readonly putts: List<Putt> = [],
-  pub readonly steps: [Size; lanes] = [0; lanes],  // 0 for a lane with no putt
+  pub readonly groups: [Group; 2] = [Group {}, Group {}],
   pub readonly is_holed: [Bool; lanes] = [false; lanes],
-  frames: List<Frame> = [Frame { rows: [zeros; 4] }],  // the strike, and then each step
   ground: Ground = Ground {},
   estimates: Row = zeros,  // of each ball's speed
   rolling: u16 = 0,        // a bit for each lane
@@ -48,15 +59,19 @@ pub type Volley {
 
 pub fn Volley.new() -> Volley { Volley {} }
 
-// A frame for each step of the longest putt. A lane means nothing past its own last step.
-pub fn Volley.path(self) -> [Frame] { @frames[1..] }
+pub fn Volley.steps(self, lane: Lane) -> Size {
+  @groups[lane / group_size].steps[lane % group_size]
+}
 
 pub fn Volley.play(edit self, lie: Ball, take putts: List<Putt>) {
   require lie.state is :stopped, 1 <= putts.size <= lanes
   require putts.all(putt => putt.sails == putts[0].sails)  // The balls share one windmill.
 
-  @frames.truncate(1)
-  @steps = [0; lanes]
+  for edit group in @groups {
+    group.frames.truncate(1)
+    group.steps = [0; group_size]
+  }
+
   @is_holed = [false; lanes]
   for lane, putt in putts {
     var ball = lie
@@ -80,34 +95,36 @@ pub fn Volley.play(edit self, lie: Ball, take putts: List<Putt>) {
 
 // Keeps the lane's last step if it only crossed to another patch, and otherwise does it again.
 fn Volley.review_step(edit self, lane: Lane, is_doubtful: Bool, sails: Degrees) {
-  before = @frames.size - 2
-  from = @frames[before].position(lane)
-  to = @frames[before + 1].position(lane)
+  frames = @groups[lane / group_size].frames
+  (before, member) = (frames.size - 2, lane % group_size)
+  from = frames[before].position(member)
+  to = frames[before + 1].position(member)
+  velocity = frames[before].velocity(member)
   across = Vec { x: to.x, y: from.y }
   if not is_doubtful and course.tile_at(across) != :wall and course.tile_at(to) != :wall {
     @ground.put(lane, to)
     return
   }
 
-  var ball = Ball.in_motion(from, @frames[before].velocity(lane), (sails + before) % 360)
+  var ball = Ball.in_motion(from, velocity, (sails + before) % 360)
   ball.step()
   @put(lane, ball)
 }
 
 // Puts a ball into the latest frame.
 fn Volley.put(edit self, lane: Lane, ball: Ball) {
-  step = @frames.size - 1
-  edit rows = @frames[step].rows
+  edit group = @groups[lane / group_size]
+  (step, member) = (group.frames.size - 1, lane % group_size)
   for at, part in [ball.position.x, ball.position.y, ball.velocity.x, ball.velocity.y] {
-    rows[at][lane] = part.raw
+    group.frames[step].rows[at][member] = part.raw
   }
 
   if ball.state is :rolling {
     @ground.put(lane, ball.position)
     @estimates[lane] = ball.velocity.length().raw
   } else {
+    group.steps[member] = step
     @rolling &= ~(u16(1) << lane)
-    @steps[lane] = step
     @is_holed[lane] = ball.state is :holed
   }
 }
@@ -126,14 +143,15 @@ fn Ground.put(edit self, lane: Lane, point: Vec) {
 // Adds frames until a rolling ball needs a look. Returns the lanes that left their patches in the
 // last frame, and those whose step there may be wrong for some other reason.
 simd fn Volley.coast(edit self, sails: Degrees) -> (u16, u16) {
-  latest = @frames[@frames.size - 1].rows
-  var x = latest[0], y = latest[1], vx = latest[2], vy = latest[3], estimates = @estimates
+  var step = @groups[0].frames.size - 1, estimates = @estimates
+  var x = @row(step, 0), y = @row(step, 1), vx = @row(step, 2), vy = @row(step, 3)
   (ground, rolling) = (@ground, @rolling)
   is_sloping = rolling & masks.bitmask_x16(k => ground.pull_x[k] | ground.pull_y[k] != 0) != 0
   loop {
+    step += 1
     var doubtful = u16(0)
     if rolling & masks.bitmask_x16(k => windmill.is_in_reach(x[k], y[k])) != 0 {
-      along = windmill.sail((sails + @frames.size) % 360, 0)
+      along = windmill.sail((sails + step) % 360, 0)
       doubtful = masks.bitmask_x16(k => windmill.may_touch(along, x[k], y[k]))
     }
 
@@ -156,7 +174,8 @@ simd fn Volley.coast(edit self, sails: Degrees) -> (u16, u16) {
       y[k] = y[k] +% coasting.travel(vy[k])
     }
 
-    @frames.push(Frame { rows: [x, y, vx, vy] })
+    @groups[0].frames.push(frame_of([x, y, vx, vy], 0))
+    @groups[1].frames.push(frame_of([x, y, vx, vy], group_size))
     doubtful |= masks.bitmask_x16(k => is_near_cup(x[k], y[k]))
     strayed = ~masks.bitmask_x16(k => ground.has(k, x[k], y[k]))
     if rolling & (strayed | doubtful) != 0 {
@@ -164,6 +183,23 @@ simd fn Volley.coast(edit self, sails: Degrees) -> (u16, u16) {
       return (rolling & strayed, rolling & doubtful)
     }
   }
+}
+
+inline fn Volley.row(self, step: Int, part: Int) -> Row {
+  (first, second) = (@groups[0].frames[step].rows[part], @groups[1].frames[step].rows[part])
+  var row = zeros
+  for k in 0..group_size { row[k] = first[k] }
+  for k in 0..group_size { row[group_size + k] = second[k] }
+  row
+}
+
+inline fn frame_of(rows: [Row; 4], first: Lane) -> Frame {
+  var frame = Frame {}
+  for part in 0..4 {
+    for k in 0..group_size { frame.rows[part][k] = rows[part][first + k] }
+  }
+
+  frame
 }
 
 inline fn is_near_cup(x: i32, y: i32) -> Bool {

@@ -7,16 +7,17 @@ fn expect_plain_paths(edit volley: Volley, lie: Ball, putts: List<Putt>) {
   for lane, putt in putts {
     var ball = lie
     ball.strike(putt)
-    for frame in volley.path()[..volley.steps[lane]] {
+    for frame in volley.groups[lane / group_size].path()[..volley.steps(lane)] {
       expect ball.state == :rolling
       ball.step()
-      expect frame.position(lane) == ball.position and frame.velocity(lane) == ball.velocity
+      expect frame.position(lane % group_size) == ball.position
+      expect frame.velocity(lane % group_size) == ball.velocity
     }
 
     expect ball.state == if volley.is_holed[lane] { :holed } else { :stopped }
   }
 
-  expect volley.steps[putts.size..].all(steps => steps == 0)
+  for lane in putts.size..lanes { expect volley.steps(lane) == 0 }
 }
 
 // Where a ball stops that's let go in the middle of this tile.
