@@ -30,7 +30,11 @@ pub type Planes {
   live: List<Row> = [],  // for each step of a run, the runs whose path is still going
 }
 
-pub fn Planes.new() -> Planes { Planes {} }
+pub fn Planes.new() -> Planes {
+  var planes = Planes {}
+  planes.rows.reserve(32 * 4 * volley.reserved_steps / runs)
+  planes
+}
 
 pub fn Planes.fill(edit self, frames: [Frame], steps: [Size; paths]) {
   require frames.size >= 1

@@ -1,3 +1,5 @@
+import random
+
 // The plain version plays one putt at a time.
 fn plain_survey(lie: Ball, spacing: Int) -> Survey {
   require lie.state is :stopped, spacing >= 1
@@ -65,4 +67,21 @@ test "a survey is the plain one, from any lie" (putts: Approach, extra: u8) {
   lie = lie_after(putts)
   spacing = 45 + extra % 55
   expect of(lie, spacing) == plain_survey(lie, spacing)
+}
+
+const six_volleys: Grid = Grid { spacing: 22 }
+const six_volleys_survey: Survey = plain_survey(Ball.on_tee(), six_volleys.spacing)
+
+// In a test, `of` finishes each job before it takes the next. This one has several out at once.
+test "the answer is the same in whatever order the jobs finish" (seed: u32) {
+  var rng = random.new(seed), running = List<Job>()
+  (at_once, batches) = (2 + rng.below(3), 2 + rng.below(3))
+  var agenda = Agenda.new(six_volleys.volley_count(), batches)
+  loop {
+    while running.size < at_once and agenda.next() is some(job) { running.push(job) }
+    if running.is_empty() { break }
+    agenda.finish(running.swap_remove(rng.below(running.size)).run(Ball.on_tee(), six_volleys))
+  }
+
+  expect agenda.survey == six_volleys_survey and agenda.spare.size == batches
 }

@@ -57,7 +57,15 @@ pub type Volley {
   rolling: u16 = 0,        // a bit for each lane
 }
 
-pub fn Volley.new() -> Volley { Volley {} }
+// Room for this many steps is set aside, since a list that grew would leave its old copies behind.
+// Only the part that's used takes memory, and a longer putt still works.
+pub const reserved_steps = 4096
+
+pub fn Volley.new() -> Volley {
+  var volley = Volley {}
+  for edit group in volley.groups { group.frames.reserve(reserved_steps) }
+  volley
+}
 
 pub fn Volley.steps(self, lane: Lane) -> Size {
   @groups[lane / group_size].steps[lane % group_size]
