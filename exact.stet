@@ -54,20 +54,24 @@ pub spec fn rounded_root(square: u64, rounding: Round) -> Int {
   choose(below, 4 * square - (2 * below + 1) * (2 * below + 1), rounding)
 }
 
-// Restates `rounded` for code that divides magnitudes, and puts the sign back afterward.
-pub proof fn rounded_by_magnitude(
-  dividend: Int,
-  divisor: Int,
-  whole: Int,
-  remainder: Int,
-  rounding: Round,
-) {
-  require dividend == whole * divisor + remainder, 0 <= remainder < divisor
+// Restates `rounded` for code that divides to 15 more bits, and notes which way any remainder goes.
+pub proof fn rounded_by_spare_bits(numerator: Int, denominator: Int, fine: Int, rounding: Round) {
+  require denominator > 0, -denominator < numerator * 32768 - fine * denominator < denominator
 
-  claim rounded(dividend, divisor, rounding)
-    == if remainder == 0 { whole } else { choose(whole, 2 * remainder - divisor, rounding) }
-  claim rounded(-dividend, divisor, rounding)
-    == if remainder == 0 { -whole } else { choose(-whole - 1, divisor - 2 * remainder, rounding) }
+  spec marked = 2 * fine + (numerator * 32768 - fine * denominator).sign()
 
-  prove dividend.floor_div(divisor) == whole
+  claim rounded(numerator, denominator, rounding) == rounded(marked, 65536, rounding)
+
+  spec below = marked.floor_div(65536)
+  spec spare = fine - below * 32768
+  prove fine * denominator == below * denominator * 32768 + spare * denominator
+  prove if spare >= 1 { spare * denominator >= denominator }
+  prove if spare <= 16383 { spare * denominator <= 16383 * denominator }
+  prove if spare >= 16385 { spare * denominator >= 16385 * denominator }
+  prove if spare <= 32767 { spare * denominator <= 32767 * denominator }
+  prove below * denominator <= numerator < below * denominator + denominator
+  prove numerator.floor_div(denominator) == below
+  prove (below * denominator == numerator) == (below * 65536 == marked)
+  prove (2 * (numerator - below * denominator) - denominator).sign()
+    == (marked - below * 65536 - 32768).sign()
 }

@@ -36,13 +36,13 @@ pub const lowest: Fixed = Fixed { raw: i32.min_value() }
 pub const highest: Fixed = Fixed { raw: i32.max_value() }
 
 pub fn from_int(n: Int) -> Fixed {
-  tested claim result.raw == exact.clamped(n * 65536)
+  claim result.raw == exact.clamped(n * 65536)
 
   saturate(n.saturating_mul(scale))
 }
 
 pub inline fn Fixed.add(self, other: Fixed) -> Fixed {
-  tested claim result.raw == exact.clamped(@raw + other.raw)
+  claim result.raw == exact.clamped(@raw + other.raw)
 
   if @raw.checked_add(other.raw) is some(raw) { return Fixed { raw } }
   hint.cold_path()
@@ -50,7 +50,7 @@ pub inline fn Fixed.add(self, other: Fixed) -> Fixed {
 }
 
 pub inline fn Fixed.sub(self, other: Fixed) -> Fixed {
-  tested claim result.raw == exact.clamped(@raw - other.raw)
+  claim result.raw == exact.clamped(@raw - other.raw)
 
   if @raw.checked_sub(other.raw) is some(raw) { return Fixed { raw } }
   hint.cold_path()
@@ -59,19 +59,19 @@ pub inline fn Fixed.sub(self, other: Fixed) -> Fixed {
 
 // The range has no 32768, so negating `lowest` gives `highest`.
 pub fn Fixed.neg(self) -> Fixed {
-  tested claim result.raw == exact.clamped(-@raw)
+  claim result.raw == exact.clamped(-@raw)
 
   zero.sub(self)
 }
 
 pub fn Fixed.abs(self) -> Fixed {
-  tested claim result.raw == exact.clamped(max(@raw, -@raw))
+  claim result.raw == exact.clamped(max(@raw, -@raw))
 
   saturate(Int(@raw.abs()))
 }
 
 pub inline fn Fixed.mul(self, other: Fixed, rounding: Round) -> Fixed {
-  tested claim result.raw == exact.clamped(exact.rounded(@raw * other.raw, 65536, rounding))
+  claim result.raw == exact.clamped(exact.rounded(@raw * other.raw, 65536, rounding))
 
   saturate(drop_fraction(Int(@raw) * Int(other.raw), rounding))
 }
@@ -79,14 +79,14 @@ pub inline fn Fixed.mul(self, other: Fixed, rounding: Round) -> Fixed {
 // Dividing by zero gives `highest` for a positive number, `lowest` for a negative one, and zero for
 // zero.
 pub inline fn Fixed.div(self, divisor: Fixed, rounding: Round) -> Fixed {
-  tested claim result.raw == exact.quotient(@raw, divisor.raw, rounding)
+  claim result.raw == exact.quotient(@raw, divisor.raw, rounding)
 
   from_ratio(@raw, divisor.raw, rounding)  // The two scales cancel.
 }
 
 // Makes a fraction, such as 3 / 10. A denominator of zero has the same outcome as in `div`.
 pub inline fn from_ratio(numerator: i32, denominator: i32, rounding: Round) -> Fixed {
-  tested claim result.raw == exact.quotient(numerator, denominator, rounding)
+  claim result.raw == exact.quotient(numerator, denominator, rounding)
 
   if denominator == 0 {
     hint.cold_path()
@@ -96,7 +96,14 @@ pub inline fn from_ratio(numerator: i32, denominator: i32, rounding: Round) -> F
   // The quotient has spare bits below its last place, which nearly always settle the rounding.
   dividend = Int(numerator) * (scale << spare_bits)
   var fine = dividend / denominator
+  proof if denominator > 0 {
+    exact.rounded_by_spare_bits(numerator * 65536, denominator, fine, rounding)
+  } else {
+    exact.rounded_by_spare_bits(-numerator * 65536, -denominator, fine, rounding)
+  }
+
   signs = numerator ^ denominator
+  prove (signs < 0) == ((numerator < 0) != (denominator < 0)) by bits
   bias = biases[Int(rounding)]
   if fine & ((1 << spare_bits) - 1) == bias.turning_point >> 1 {
     hint.cold_path()
@@ -114,8 +121,7 @@ const spare_bits = fraction_bits - 1
 
 // The square root of a negative number is zero.
 pub inline fn Fixed.sqrt(self, rounding: Round) -> Fixed {
-  tested claim result.raw
-    == if @raw < 0 { 0 } else { exact.rounded_root(u64(@raw * 65536), rounding) }
+  claim result.raw == if @raw < 0 { 0 } else { exact.rounded_root(u64(@raw * 65536), rounding) }
 
   Fixed { raw: i32(root.of_scaled(u32(max(@raw, 0)), rounding)) }
 }
@@ -123,7 +129,7 @@ pub inline fn Fixed.sqrt(self, rounding: Round) -> Fixed {
 // The length of the vector (x, y). The squares stay at double width, so this is right even where
 // `mul` would saturate them or round them to zero.
 pub inline fn hypot(x: Fixed, y: Fixed, rounding: Round) -> Fixed {
-  tested claim result.raw
+  claim result.raw
     == exact.clamped(exact.rounded_root(u64(x.raw * x.raw + y.raw * y.raw), rounding))
 
   square = u64(Int(x.raw) * x.raw) + u64(Int(y.raw) * y.raw)
@@ -137,7 +143,7 @@ pub inline fn hypot(x: Fixed, y: Fixed, rounding: Round) -> Fixed {
 
 // Rounds to a whole number. That can be 32768, which an Int holds and a Fixed doesn't.
 pub inline fn Fixed.to_int(self, rounding: Round) -> Int {
-  tested claim result == exact.rounded(@raw, 65536, rounding)
+  claim result == exact.rounded(@raw, 65536, rounding)
 
   drop_fraction(@raw, rounding)
 }

@@ -5,13 +5,18 @@
 // so far. As on paper, that's only a trial division, by the root's first digit, so a digit may be a
 // little off. The next digit makes up for it, and the last is checked against the whole square.
 import ./exact
+import ./trial
 
 // The root of number * 65536, for which two digits are enough.
 pub inline fn of_scaled(number: u32, rounding: Round) -> Int {
-  tested claim result == exact.rounded_root(u64(number) * 65536, rounding)
+  claim result == exact.rounded_root(u64(number) * 65536, rounding)
 
   shift = number.leading_zeros() & 30
   aligned = number << shift
+  prove aligned * (1 << 18) == number * 65536 * (2 << (shift / 2)) * (2 << (shift / 2)) by {
+    cases shift
+  }
+
   settle(Int(number) << 16, two_digits(aligned), shift / 2 + 1, rounding)
 }
 
@@ -21,33 +26,67 @@ pub const largest_square = (1 << 62) - 1
 pub inline fn of(square: Int, rounding: Round) -> Int {
   require 0 <= square <= largest_square
 
-  tested claim result == exact.rounded_root(u64(square), rounding)
+  claim result == exact.rounded_root(u64(square), rounding)
 
   shift = u64(square).leading_zeros() & 62
-  settle(square, three_digits(u64(square) << shift), shift / 2 + 1, rounding)
+  aligned = u64(square) << shift
+  prove 4 * aligned == square * (2 << (shift / 2)) * (2 << (shift / 2)) by { cases shift }
+  settle(square, three_digits(aligned), shift / 2 + 1, rounding)
 }
 
-// Returns the root of aligned * 2^18, less than 1 too high and less than 2 too low. A square is
-// aligned when it's zero, or one of its top two bits is set.
+// A square is aligned when it's zero, or one of its top two bits is set.
 inline fn two_digits(aligned: u32) -> Int {
-  first = first_digits[aligned >> 20]
+  proved require aligned == 0 or aligned >= 1 << 30
+
+  claim trial.is_near_root(result, aligned * (1 << 18))
+  claim aligned == 0 or trial.is_reciprocal(first_digits.by_top[aligned >> 20].reciprocal, result)
+
+  top = Int(aligned >> 20)
+  first = first_digits.by_top[top]
   root = Int(first.root)
   remainder = Int(aligned) - root * root
-  (root << 9) + ((remainder * first.reciprocal) >> 23)
+  digits = (root << 9) + ((remainder * first.reciprocal) >> 23)
+  proof if aligned != 0 {
+    trial.second_digit(root, first.reciprocal, top << 20, ((top + 1) << 20) - 1, aligned, digits)
+  }
+
+  digits
 }
 
-// Returns the root of aligned * 4, within the same limits.
 inline fn three_digits(aligned: u64) -> Int {
-  root = two_digits(u32(aligned >> 32))
+  proved require aligned == 0 or aligned >= 1 << 62
+
+  claim trial.is_near_root(result, 4 * aligned)
+
+  leading = u32(aligned >> 32)
+  root = two_digits(leading)
+  reciprocal = first_digits.by_top[leading >> 20].reciprocal
   remainder = Int(aligned >> 14) - root * root
-  (root << 8) + ((remainder * first_digits[Int(aligned >> 52)].reciprocal) >> 33)
+  proof if aligned != 0 {
+    trial.third_digit(
+      root,
+      reciprocal,
+      aligned,
+      remainder,
+      (remainder * reciprocal).floor_div(1 << 33),
+    )
+  }
+
+  (root << 8) + ((remainder * reciprocal) >> 33)
 }
 
 // Drops the spare bits of the digits, which leaves the answer or the number just below it, and
 // then asks the square which of them it is.
 inline fn settle(square: Int, digits: Int, spare_bits: Int, rounding: Round) -> Int {
+  proved require 0 <= square <= largest_square, 1 <= spare_bits <= 32
+  proved require trial.is_near_root(digits, square * (1 << spare_bits) * (1 << spare_bits))
+
+  claim result == exact.rounded_root(u64(square), rounding)
+
   threshold = Int(thresholds[Int(rounding)])
   below = (digits + (1 - threshold)) >> spare_bits
+  proof trial.last_check(u64(square), digits, 1 << spare_bits, threshold, below, rounding)
+  prove -1 <= below <= (1 << 31) + 1
   below + Int(square > below * (below + threshold))
 }
 
@@ -72,19 +111,50 @@ data FirstDigit {
   reciprocal: u16,  // about 2^31 / root, so that a trial division is a product
 }
 
-// By the top 12 bits of an aligned square. It's worked out when the program is built.
-const first_digits: [FirstDigit; 4096] = work_out_first_digits()
+// By the top 12 bits of an aligned square.
+type FirstDigits { by_top: [FirstDigit; 4096] }
+  claim @by_top[0].root == 0 and @by_top[0].reciprocal == 0
+  claim every top in 1024..4096 { suits_top(@by_top[top], top) }
 
-fn work_out_first_digits() -> [FirstDigit; 4096] {
-  var digits = [FirstDigit { root: 0, reciprocal: 0 }; 4096]
+spec fn suits_top(first: FirstDigit, top: Int) -> Bool {
+  trial.suits(first.root, first.reciprocal, top * (1 << 20), (top + 1) * (1 << 20) - 1)
+}
+
+// The table is worked out when the program is built, and each entry is checked then.
+const first_digits: FirstDigits =
+  work_out_first_digits() else panic("every first digit is close enough")
+
+fn work_out_first_digits() -> FirstDigits? {
+  var by_top = [FirstDigit { root: 0, reciprocal: 0 }; 4096]
   for top in 1024..4096 {
+    invariant by_top[0].root == 0 and by_top[0].reciprocal == 0
+    invariant every done in 1024..top { suits_top(by_top[done], done) }
+
     // The root of the middle one of the squares that start this way, with 10 bits to spare.
     middle = root_by_bits(u64(2 * top + 1) << 31).0
     digit = min((middle + 512) >> 10, 4095)
-    digits[top] = FirstDigit { root: u16(digit << 4), reciprocal: u16((1 << 37) / middle) }
+    first = FirstDigit { root: u16(digit << 4), reciprocal: u16((1 << 37) / middle) }
+    if not is_suitable(first, top) { return none }
+    by_top[top] = first
   }
 
-  digits
+  FirstDigits { by_top }
+}
+
+fn is_suitable(first: FirstDigit, top: Int) -> Bool {
+  require 0 <= top < 4096
+
+  claim result == suits_top(first, top)
+
+  (root, slope, unit) = (i128(first.root), i128(first.reciprocal), i128(1) << 23)
+  start = root * (1 << 32) - root * root * slope
+  (low, high) = (i128(top) * (1 << 20), (i128(top) + 1) * (1 << 20) - 1)
+  (at_low, at_high) = (start + slope * low, start + slope * high)
+  (at_low - unit) * (at_low - unit) < low * (1 << 64)
+    and (at_high - unit) * (at_high - unit) < high * (1 << 64)
+    and 4 * (start + unit) * slope > 1 << 64
+    and at_low * slope >= (1 << 63) - (1 << 52)
+    and at_high * slope <= (1 << 63) + (1 << 52)
 }
 
 // Returns the whole part of a square root, and what's left of the square. It's the longhand method
