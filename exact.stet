@@ -64,14 +64,7 @@ pub proof fn rounded_by_spare_bits(numerator: Int, denominator: Int, fine: Int, 
 
   spec below = marked.floor_div(65536)
   spec spare = fine - below * 32768
-  prove fine * denominator == below * denominator * 32768 + spare * denominator
-  prove if spare >= 1 { spare * denominator >= denominator }
   prove if spare <= 16383 { spare * denominator <= 16383 * denominator }
   prove if spare >= 16385 { spare * denominator >= 16385 * denominator }
-  prove if spare <= 32767 { spare * denominator <= 32767 * denominator }
   prove below * denominator <= numerator < below * denominator + denominator
-  prove numerator.floor_div(denominator) == below
-  prove (below * denominator == numerator) == (below * 65536 == marked)
-  prove (2 * (numerator - below * denominator) - denominator).sign()
-    == (marked - below * 65536 - 32768).sign()
 }

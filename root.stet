@@ -13,11 +13,14 @@ pub inline fn of_scaled(number: u32, rounding: Round) -> Int {
 
   shift = number.leading_zeros() & 30
   aligned = number << shift
-  prove aligned * (1 << 18) == number * 65536 * (2 << (shift / 2)) * (2 << (shift / 2)) by {
+
+  // Each two places that the square moves give its root a spare bit, and two_digits adds one more.
+  spare_bits = shift / 2 + 1
+  prove aligned * (1 << 18) == number * 65536 * (1 << spare_bits) * (1 << spare_bits) by {
     cases shift
   }
 
-  settle(Int(number) << 16, two_digits(aligned), shift / 2 + 1, rounding)
+  settle(Int(number) << 16, two_digits(aligned), spare_bits, rounding)
 }
 
 // The root of anything larger is past the end of a Fixed's range.
@@ -30,11 +33,16 @@ pub inline fn of(square: Int, rounding: Round) -> Int {
 
   shift = u64(square).leading_zeros() & 62
   aligned = u64(square) << shift
-  prove 4 * aligned == square * (2 << (shift / 2)) * (2 << (shift / 2)) by { cases shift }
-  settle(square, three_digits(aligned), shift / 2 + 1, rounding)
+
+  // The same goes here, with three_digits.
+  spare_bits = shift / 2 + 1
+  prove 4 * aligned == square * (1 << spare_bits) * (1 << spare_bits) by { cases shift }
+  prove aligned == 0 or aligned >= 1 << 62 by bits
+  settle(square, three_digits(aligned), spare_bits, rounding)
 }
 
-// A square is aligned when it's zero, or one of its top two bits is set.
+// A square is aligned when it's zero, or one of its top two bits is set. This finds a root of 25
+// bits, and the next function one of 33.
 inline fn two_digits(aligned: u32) -> Int {
   proved require aligned == 0 or aligned >= 1 << 30
 
@@ -86,6 +94,8 @@ inline fn settle(square: Int, digits: Int, spare_bits: Int, rounding: Round) -> 
   threshold = Int(thresholds[Int(rounding)])
   below = (digits + (1 - threshold)) >> spare_bits
   proof trial.last_check(u64(square), digits, 1 << spare_bits, threshold, below, rounding)
+
+  // This is why the product fits.
   prove -1 <= below <= (1 << 31) + 1
   below + Int(square > below * (below + threshold))
 }
@@ -127,9 +137,6 @@ const first_digits: FirstDigits =
 fn work_out_first_digits() -> FirstDigits? {
   var by_top = [FirstDigit { root: 0, reciprocal: 0 }; 4096]
   for top in 1024..4096 {
-    invariant by_top[0].root == 0 and by_top[0].reciprocal == 0
-    invariant every done in 1024..top { suits_top(by_top[done], done) }
-
     // The root of the middle one of the squares that start this way, with 10 bits to spare.
     middle = root_by_bits(u64(2 * top + 1) << 31).0
     digit = min((middle + 512) >> 10, 4095)
@@ -141,6 +148,7 @@ fn work_out_first_digits() -> FirstDigits? {
   FirstDigits { by_top }
 }
 
+// The same test as `trial.suits`, in numbers that can be run.
 fn is_suitable(first: FirstDigit, top: Int) -> Bool {
   require 0 <= top < 4096
 

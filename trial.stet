@@ -47,16 +47,8 @@ pub proof fn second_digit(
 
   spec start = line(root, reciprocal, 0)
   spec here = line(root, reciprocal, square)
-  prove here == start + reciprocal * square
   prove line(root, reciprocal, low) == start + reciprocal * low
-  prove line(root, reciprocal, high) == start + reciprocal * high
   prove line(root, reciprocal, low) <= here <= line(root, reciprocal, high)
-  times(line(root, reciprocal, low), here, reciprocal)
-  times(here, line(root, reciprocal, high), reciprocal)
-  times(digits * (1 << 23), here, reciprocal)
-  times(here, (digits + 1) * (1 << 23), reciprocal)
-  prove is_reciprocal(reciprocal, digits)
-  prove digits >= 1
   between_ends(start - (1 << 23), reciprocal, low, high, square)
   squares((digits - 1) * (1 << 23), here - (1 << 23))
   over_curve(start + (1 << 23), reciprocal, square)
@@ -84,8 +76,6 @@ proof fn between_ends(start: Int, slope: Int, low: Int, high: Int, at: Int) {
   // The gap's change from each end has the sign of these, and the second is never the smaller.
   spec from_low = slope * (2 * start + slope * (at + low)) - (1 << 64)
   spec to_high = slope * (2 * start + slope * (at + high)) - (1 << 64)
-  prove to_high - from_low == slope * slope * (high - low)
-  prove from_low <= to_high
   if from_low <= 0 { times(from_low, 0, at - low) } else { times(0, to_high, high - at) }
 }
 
@@ -95,8 +85,6 @@ proof fn over_curve(start: Int, slope: Int, at: Int) {
   claim (start + slope * at) * (start + slope * at) > at * (1 << 64)
 
   prove (start - slope * at) * (start - slope * at) >= 0
-
-  times((1 << 64) + 1, 4 * start * slope, at)
 }
 
 pub proof fn third_digit(root: Int, reciprocal: Int, square: Int, remainder: Int, digit: Int) {
@@ -112,12 +100,10 @@ pub proof fn third_digit(root: Int, reciprocal: Int, square: Int, remainder: Int
 
   spec error = root * reciprocal - (1 << 40)
   bounded(remainder, 4 * root + (1 << 19), error, 1 << 30)
-  bounded(remainder, 1 << 28, reciprocal, 1 << 16)
-  prove -2048 <= digit <= 2048
-  bounded(digit, 2048, digit, 2048)
   times(digit * (1 << 33), remainder * reciprocal, root)
   times(remainder * reciprocal, (digit + 1) * (1 << 33), root)
-  prove remainder * reciprocal * root == remainder * error + remainder * (1 << 40)
+
+  // What the digit adds to the root's square is the remainder, give or take two units of the root.
   prove 512 * root * digit <= 65536 * remainder + 260 * root
   prove 512 * root * digit >= 65536 * remainder - 772 * root
 }
@@ -154,27 +140,16 @@ pub proof fn last_check(
 
   // In halves, the root is between 2 * below - 2 + threshold and that plus 4.
   spec least = 2 * below - 2 + threshold
-  prove least * unit <= 2 * (digits - 1) by { cases threshold }
-  prove (least + 4) * unit >= 2 * (digits + 2) by { cases threshold }
   squares(2 * (digits + 2), (least + 4) * unit)
-  prove 4 * square < (least + 4) * (least + 4) by {
-    if 4 * square >= (least + 4) * (least + 4) {
-      times((least + 4) * (least + 4), 4 * square, unit * unit)
-    }
-  }
+  prove 4 * square < (least + 4) * (least + 4)
 
-  prove if least >= 0 { least * least < 4 * square } by {
-    squares(least * unit, 2 * (digits - 1))
-    if least * least >= 4 * square { times(4 * square, least * least, unit * unit) }
-  }
+  prove if least >= 0 { least * least < 4 * square } by { squares(least * unit, 2 * (digits - 1)) }
 
   prove 2 * whole < least + 4 by {
     if 2 * whole >= least + 4 { squares(least + 4, 2 * whole) }
   }
 
-  prove least < 2 * whole + 2 by {
-    if least >= 2 * whole + 2 { squares(2 * whole + 2, least) }
-  }
+  prove least < 2 * whole + 2
 
   prove below == whole - 1 or below == whole or below == whole + 1
 }
