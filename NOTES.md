@@ -1,7 +1,9 @@
 # Notes
 
 ## Open questions
-None. SPEC.md leaves its choices to the builder, and README.md gives them.
+- SPEC.md wants the square root found digit by digit, and doesn't give a base. The package takes that to allow digits of about 12 bits, with the first from a table. One bit at a time gives the same answers, and makes the timed game nearly three times slower.
+
+SPEC.md leaves its other choices to the builder, and README.md gives them.
 
 ## Rules that must always hold
 1. Every answer is the exact one, rounded once in the way that I asked and then clamped to the range. That goes for negative numbers and ties too.
@@ -16,5 +18,6 @@ None. SPEC.md leaves its choices to the builder, and README.md gives them.
 - The ball takes 128 steps a second, and the sails turn counterclockwise by one degree a step.
 - Each putt sets the sails' angle, which is 0 if it's left out. The survey only tries that angle.
 - The ball can't stop on a slope or under the sails, and it skips the cup at 8 tiles a second or more.
+- The survey uses every core, unless STET_CORES limits it. Its answer is the same on any number.
 - Putts after the one that drops are listed as not needed, and there's then no survey.
 - A putt that's malformed or out of range is refused before any is played, with exit code 2.

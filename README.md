@@ -24,13 +24,13 @@ fn main() {
 | `from_int(n)`, `from_ratio(n, d, rounding)` | A whole number, or the fraction n / d |
 | `a.add(b)`, `a.sub(b)`, `a.neg()`, `a.abs()` | These never need rounding |
 | `a.mul(b, rounding)`, `a.div(b, rounding)` | A product or a quotient, worked in 64 bits |
-| `a.sqrt(rounding)` | A square root, found digit by digit |
+| `a.sqrt(rounding)` | A square root, found digit by digit, with digits of about 12 bits |
 | `hypot(x, y, rounding)` | A vector's length, even where its squares wouldn't fit |
 | `a.to_int(rounding)` | A whole number, as an Int. It isn't clamped, so it can be 32768 |
 | `zero`, `one`, `epsilon`, `lowest`, `highest` | Constants. `epsilon` is one step |
 | `a.raw`, `Fixed { raw }` | The i32 that counts steps, to save or send |
 
-Numbers compare with `==` and `<`, and `"{a}"` prints the exact value. Printing is the only thing that allocates.
+Numbers compare with `==` and `<`, and `"{a}"` prints the exact value. Printing is the only thing that allocates. The roots use no floats, and get their first digit from a constant table of 16 KB.
 
 The rounding is Stet's own `Round`:
 
@@ -76,16 +76,26 @@ A putt is an aim in degrees (0 is to the right and 90 is up), a power from 1 to 
 Putt 1 (351,68,0) drops into the cup after 1140 steps.
 ```
 
-The survey rolls the ball for 15.5 million steps, which took 1.6 seconds on one core.
+## Speed
+These are from a 2.1 GHz Xeon with AVX-512.
+
+| Load | Time | Memory |
+|-|-|-|
+| bench/game.stet, which moves 5,000 balls for 6,000 frames | 1.0 s on one core | 0.5 MB |
+| The survey from the tee, which is 15.5 million steps | 0.06 s on four cores | 10 MB |
+| The same with `STET_CORES=1` | 0.16 s | 3 MB |
+
+The arithmetic is tuned for results that seldom saturate. The survey plays 16 putts at once in a vector's lanes (demo/volley.stet), and hashes many stretches of their paths at once too (demo/fingerprint.stet). It takes about twice as long with only AVX2, and about 15 seconds as JavaScript, which has no vectors.
 
 ## What's proved
 For all inputs and every rounding mode:
-- Each call in the table above gives the exact answer, rounded and clamped as described, with the outcomes given for a zero divisor and a negative root. exact.stet defines those answers.
+- Each call in the table above gives the exact answer, rounded and clamped as described, with the outcomes given for a zero divisor and a negative root. exact.stet defines those answers. For the roots, that rests on a check of each entry in their table, which runs when the program is built.
 - Without using those definitions, proved.stet shows that sums don't wrap, that no product, quotient or root has the wrong sign, and that a product or a quotient that hasn't saturated is less than a step from the truth, or at most half a step when it's rounded to the nearest.
 - None of those calls panics or loops forever. The compiler checks that they don't allocate, except in a JavaScript build.
-- In the demo, the ball's center is never on a tile that the course calls a wall. Looking a tile up is only tested.
+- In the demo, the center of a `Ball`, which is what you putt, is never on a tile that the course calls a wall. Looking a tile up is only tested, and so are the balls in the survey's lanes.
 
 ## What's only tested
-- Printing and comparing numbers. The arithmetic is also tested against a plain version.
+- Printing and comparing numbers. The arithmetic is also tested against a plain version, and slow/roots.sh checks the root of every number.
 - The same putt follows the same path. The compiler checks that a step can't read a clock or anything else outside, and tests compare a hash of every step of thousands of putts with a recorded one.
+- The survey gives the same paths, counts and fingerprint as playing each putt alone, in whatever order its threads finish. As it runs, it also checks each stretch's starting point against the hash so far.
 - The ball doesn't jump a wall or pass through a sail, every putt ends, and the rest of the demo's physics and drawing.
