@@ -7,7 +7,6 @@
 
 pub module
 
-import hint
 import ./exact
 import ./root
 
@@ -44,17 +43,13 @@ pub fn from_int(n: Int) -> Fixed {
 pub inline fn Fixed.add(self, other: Fixed) -> Fixed {
   claim result.raw == exact.clamped(@raw + other.raw)
 
-  if @raw.checked_add(other.raw) is some(raw) { return Fixed { raw } }
-  hint.cold_path()
-  end_toward(@raw)
+  Fixed { raw: @raw.checked_add(other.raw) else return end_toward(@raw) }
 }
 
 pub inline fn Fixed.sub(self, other: Fixed) -> Fixed {
   claim result.raw == exact.clamped(@raw - other.raw)
 
-  if @raw.checked_sub(other.raw) is some(raw) { return Fixed { raw } }
-  hint.cold_path()
-  end_toward(@raw)
+  Fixed { raw: @raw.checked_sub(other.raw) else return end_toward(@raw) }
 }
 
 // The range has no 32768, so negating `lowest` gives `highest`.
@@ -89,7 +84,6 @@ pub inline fn from_ratio(numerator: i32, denominator: i32, rounding: Round) -> F
   claim result.raw == exact.quotient(numerator, denominator, rounding)
 
   if denominator == 0 {
-    hint.cold_path()
     return if numerator == 0 { zero } else { end_toward(numerator) }
   }
 
@@ -106,8 +100,6 @@ pub inline fn from_ratio(numerator: i32, denominator: i32, rounding: Round) -> F
   prove (signs < 0) == ((numerator < 0) != (denominator < 0)) by bits
   bias = biases[Int(rounding)]
   if fine & ((1 << spare_bits) - 1) == bias.turning_point >> 1 {
-    hint.cold_path()
-
     // If the division cut something off, the truth is just past that point, away from zero.
     is_exact = fine * denominator == dividend
     fine += if is_exact { (fine >> spare_bits) & bias.if_odd } else { (signs >> 31) | 1 }
@@ -133,10 +125,7 @@ pub inline fn hypot(x: Fixed, y: Fixed, rounding: Round) -> Fixed {
     == exact.clamped(exact.rounded_root(u64(x.raw * x.raw + y.raw * y.raw), rounding))
 
   square = u64(Int(x.raw) * x.raw) + u64(Int(y.raw) * y.raw)
-  if square > root.largest_square {
-    hint.cold_path()
-    return highest
-  }
+  if square > root.largest_square { return highest }
 
   saturate(root.of(Int(square), rounding))
 }
@@ -188,15 +177,15 @@ inline fn drop_fraction(wide: DoubleWidth, rounding: Round) -> Int {
   (wide + bias.for_sign_of(wide) + ((wide >> fraction_bits) & bias.if_odd)) >> fraction_bits
 }
 
-// Few results saturate, so a branch is cheaper than clamping them all.
+// Few results saturate, so a branch is cheaper than clamping them all. Time bench/game.stet if you
+// reword this or `end_toward`, since the compiler turns most other forms into a clamp.
 inline fn saturate(raw: Int) -> Fixed {
-  if i32.of(raw) is some(fitting) { return Fixed { raw: fitting } }
-  hint.cold_path()
-  end_toward(raw)
+  if Int(i32.wrap(raw)) != raw { return end_toward(raw) }
+  Fixed { raw: i32.wrap(raw) }
 }
 
 inline fn end_toward(direction: Int) -> Fixed {
-  Fixed { raw: i32(direction >> 63) ^ i32.max_value() }
+  if direction < 0 { lowest } else { highest }
 }
 
 // Prints the exact value, which takes up to 16 decimal places.
