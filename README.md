@@ -85,7 +85,7 @@ These are from a 2.1 GHz Xeon with AVX-512.
 | The survey from the tee, which is 15.5 million steps | 0.06 s on four cores | 10 MB |
 | The same with `STET_CORES=1` | 0.16 s | 3 MB |
 
-The arithmetic is tuned for results that seldom saturate. The survey plays 16 putts at once in a vector's lanes (demo/volley.stet), and hashes many stretches of their paths at once too (demo/fingerprint.stet). It takes about twice as long with only AVX2, and about 15 seconds as JavaScript, which has no vectors.
+The arithmetic is tuned for results that seldom saturate, and is slower where many do. The survey plays 16 putts at once in a vector's lanes (demo/volley.stet), and hashes many stretches of their paths at once too (demo/fingerprint.stet). It takes about twice as long with only AVX2, and about 15 seconds as JavaScript, which has no vectors.
 
 ## What's proved
 For all inputs and every rounding mode:

@@ -177,15 +177,16 @@ inline fn drop_fraction(wide: DoubleWidth, rounding: Round) -> Int {
   (wide + bias.for_sign_of(wide) + ((wide >> fraction_bits) & bias.if_odd)) >> fraction_bits
 }
 
-// Few results saturate, so a branch is cheaper than clamping them all. Time bench/game.stet if you
-// reword this or `end_toward`, since the compiler turns most other forms into a clamp.
+// Few results saturate, so a branch is cheaper than clamping them all.
 inline fn saturate(raw: Int) -> Fixed {
   if Int(i32.wrap(raw)) != raw { return end_toward(raw) }
   Fixed { raw: i32.wrap(raw) }
 }
 
+// Written this way, saturation stays on a branch, and a caller's loop can still be vectorized. An
+// `if` here lost one or the other, so time both if you reword it.
 inline fn end_toward(direction: Int) -> Fixed {
-  if direction < 0 { lowest } else { highest }
+  Fixed { raw: i32(direction < 0) * i32.min_value() + i32(direction >= 0) * i32.max_value() }
 }
 
 // Prints the exact value, which takes up to 16 decimal places.
