@@ -87,3 +87,27 @@ test "every putt of a round ends on grass, without passing through anything" (pu
     lie = ball.position
   }
 }
+
+// Fans putts across the windmill with every timing. Returns their steps, and a hash of them all.
+fn timed_paths(column: Int, row: Int, first_aim: Int) -> (Int, u64) {
+  var steps = 0, hash = u64(0)
+  for sails in 0..360 {
+    var ball = Ball { position: course.middle_of(column, row) }
+    ball.strike(Putt { aim: (first_aim + sails % 61) % 360, power: 10 + sails * 7 % 91, sails })
+    while ball.state is :rolling {
+      ball.step()
+      steps += 1
+      for part in [ball.position.x, ball.position.y, ball.velocity.x, ball.velocity.y] {
+        hash = (hash ^ u32.wrap(part.raw)) *% 0x100_0000_01b3
+      }
+    }
+  }
+
+  (steps, hash)
+}
+
+// These numbers may only change with the course or the physics.
+test timed_paths {
+  20, 5, 150 => (205_853, 0x610a38ff6d23fcf8)
+  12, 7, 350 => (172_134, 0x223ace41f9a2d91d)
+}

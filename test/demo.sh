@@ -32,3 +32,9 @@ diff "$work/expected" "$work/summary"
 diff "$work/expected" "$work/summary"
 
 "$work/golf" 351,68,0 | grep -x 'Putt 1 (351,68,0) drops into the cup after 1140 steps.'
+
+# The surveys strike with the sails at 0. This round goes past the windmill with every timing.
+for sails in $(seq 0 359); do
+  "$work/golf" "351,68,$sails" "0,100,$sails" "180,80,$sails"
+done > "$work/rounds"
+cksum < "$work/rounds" | grep -x '573454736 783535'
