@@ -54,6 +54,22 @@ pub spec fn rounded_root(square: u64, rounding: Round) -> Int {
   choose(below, 4 * square - (2 * below + 1) * (2 * below + 1), rounding)
 }
 
+// A number in decimal. A whole one has no point.
+pub spec fn printed(raw: Int) -> [u8] {
+  magnitude = max(raw, -raw)
+  sign: [u8] = if raw < 0 { ['-'] } else { [] }
+  whole = sign + signed_decimal(magnitude / 65536)
+  if magnitude % 65536 == 0 { whole } else { whole + ['.'] + decimal_places(magnitude % 65536, 16) }
+}
+
+// Up to `count` digits of fraction / 65536, by long division.
+pub spec fn decimal_places(fraction: Int, count: Int) -> [u8] {
+  require 0 <= fraction < 65536
+
+  if fraction == 0 or count <= 0 { return [] }
+  [u8('0' + fraction * 10 / 65536)] + decimal_places(fraction * 10 % 65536, count - 1)
+}
+
 // Restates `rounded` for code that divides to 15 more bits, and notes which way any remainder goes.
 pub proof fn rounded_by_spare_bits(numerator: Int, denominator: Int, fine: Int, rounding: Round) {
   require denominator > 0, -denominator < numerator * 32768 - fine * denominator < denominator
@@ -67,4 +83,38 @@ pub proof fn rounded_by_spare_bits(numerator: Int, denominator: Int, fine: Int, 
   prove if spare <= 16383 { spare * denominator <= 16383 * denominator }
   prove if spare >= 16385 { spare * denominator >= 16385 * denominator }
   prove below * denominator <= numerator < below * denominator + denominator
+}
+
+// The places that are printed spell the fraction exactly, and the last isn't a zero.
+pub proof fn places_are_exact(fraction: Int) {
+  require 0 < fraction < 65536
+
+  spec places = decimal_places(fraction, 16)
+
+  claim value_of_digits(places, 10) * 65536 == fraction * 10.power(places.size)
+  claim places.size > 0 and places[places.size - 1] != '0'
+
+  places_continue([], fraction, 16)
+}
+
+// Each place leaves one more factor of 2 in the fraction, so 16 of them use it up.
+proof fn places_continue(done: [u8], fraction: Int, count: Int) {
+  require 0 <= fraction < 65536, 0 <= count <= 16, fraction * (1 << count) % 65536 == 0
+  decreases count
+
+  spec places = decimal_places(fraction, count)
+
+  claim value_of_digits(done + places, 10) * 65536
+    == (value_of_digits(done, 10) * 65536 + fraction) * 10.power(places.size)
+  claim fraction == 0 or places.size > 0 and places[places.size - 1] != '0'
+
+  if fraction == 0 { return }
+  prove count > 0
+  spec rest = fraction * 10 % 65536
+  spec more = done + [u8('0' + fraction * 10 / 65536)]
+  prove rest * (1 << (count - 1)) % 65536 == 0 by { cases count }
+  places_continue(more, rest, count - 1)
+  prove done + places == more + decimal_places(rest, count - 1)
+  prove value_of_digits(more, 10) * 65536 + rest
+    == 10 * (value_of_digits(done, 10) * 65536 + fraction)
 }

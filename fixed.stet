@@ -34,6 +34,9 @@ pub const epsilon: Fixed = Fixed { raw: 1 }
 pub const lowest: Fixed = Fixed { raw: i32.min_value() }
 pub const highest: Fixed = Fixed { raw: i32.max_value() }
 
+claim zero.raw == 0, one.raw == 65536, epsilon.raw == 1
+claim lowest.raw == -2_147_483_648, highest.raw == 2_147_483_647
+
 pub fn from_int(n: Int) -> Fixed {
   claim result.raw == exact.clamped(n * 65536)
 
@@ -192,13 +195,18 @@ inline fn end_toward(direction: Int) -> Fixed {
 // Prints the exact value, which takes up to 16 decimal places.
 Fixed is Shown {
   fn text(self) -> Text {
+    claim result == exact.printed(@raw)
+
     magnitude = Int(@raw.abs())
     var text = "{if @raw < 0 { "-" } else { "" }}{magnitude / scale}"
     var fraction = magnitude % scale
     if fraction != 0 { text.push('.') }
 
     // Each decimal place uses up one binary place.
-    for _ in 0..fraction_bits {
+    for place in 0..fraction_bits {
+      invariant 0 <= fraction < 65536
+      invariant text + exact.decimal_places(fraction, 16 - place) == exact.printed(@raw)
+
       if fraction == 0 { break }
       text.add_int(fraction * 10 / scale)
       fraction = fraction * 10 % scale

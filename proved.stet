@@ -23,6 +23,28 @@ pub fn every_operation(a: Fixed, b: Fixed, n: Int, rounding: Round) -> ([Fixed; 
   (numbers, a.to_int(rounding))
 }
 
+// Returns whether each operator that a game can compare with goes by the numbers' values.
+pub fn comparisons_go_by_value(a: Fixed, b: Fixed) -> Bool {
+  claim result
+
+  [a == b, a != b, a < b, a <= b, a > b, a >= b] == [
+    a.raw == b.raw,
+    a.raw != b.raw,
+    a.raw < b.raw,
+    a.raw <= b.raw,
+    a.raw > b.raw,
+    a.raw >= b.raw,
+  ]
+    and min(a, b).raw == min(a.raw, b.raw)
+    and max(a, b).raw == max(a.raw, b.raw)
+}
+
+pub proof fn constants_do_their_jobs(a: Fixed, b: Fixed, rounding: Round) {
+  claim a.add(fixed.zero) == a and a.mul(fixed.one, rounding) == a
+  claim fixed.lowest <= a <= fixed.highest
+  claim if a < b { a < a.add(fixed.epsilon) <= b }
+}
+
 pub proof fn sums_never_wrap(a: Fixed, b: Fixed) {
   claim if b.raw >= 0 { a.sub(b).raw <= a.raw <= a.add(b).raw }
   claim if b.raw <= 0 { a.add(b).raw <= a.raw <= a.sub(b).raw }
