@@ -7,10 +7,10 @@ work=$(mktemp -d)
 trap 'rm -rf "$work"' EXIT
 stet build demo/main.stet -o "$work/golf"
 
-# Each takes a fraction of a second of processor time. The limit leaves room for a slow machine.
+# Each takes a fraction of a second of processor time. speed.sh has the closer limits.
 survey_four_lies() {
   for putts in '' '0,60' '351,68,20' '0,60 30,45'; do
-    (ulimit -t 10 && "$work/golf" $putts --survey > "$work/printed")
+    (ulimit -t 2 && "$work/golf" $putts --survey > "$work/printed")
     tail -n 2 "$work/printed"
   done
 }
