@@ -2,6 +2,7 @@
 import fixed { Fixed }
 import ./course
 import ./plane { Degrees, Vec, nearest }
+import ./products
 import ./windmill { Touch }
 
 // A power of two, so that a step's length is exact.
@@ -14,6 +15,10 @@ pub const friction: Fixed = fixed.from_ratio(3, steps_per_second, nearest)
 pub const slope_pull: Fixed = fixed.from_ratio(12, steps_per_second, nearest)
 
 const hardest_putt: Fixed = fixed.from_int(26)
+
+// The limit on each part of a velocity. Slopes and sails both add speed, and this is what keeps a
+// step too short to jump a wall or a sail. The fastest putts that are known reach about 31.
+pub const top_speed: Fixed = fixed.from_int(36)
 
 // The share of its speed toward an obstacle that the ball keeps when it bounces.
 const bounciness: Fixed = fixed.from_ratio(3, 4, nearest)
@@ -58,12 +63,13 @@ pub type Ball {
   pub readonly sails: Degrees = 0,
 }
   claim course.tile_at(@position) != :wall
+  claim @velocity.is_near(plane.still, 36 * 65536)
 
 pub fn Ball.on_tee() -> Ball { Ball { position: course.tee } }
 
 // A ball that's in the middle of a putt.
 pub fn Ball.in_motion(position: Vec, velocity: Vec, sails: Degrees) -> Ball {
-  require course.tile_at(position) != :wall
+  require course.tile_at(position) != :wall, velocity == limited(velocity)
 
   Ball { position, velocity, state: :rolling, sails }
 }
@@ -72,6 +78,9 @@ pub fn Ball.strike(edit self, putt: Putt) {
   require @state is :stopped
 
   speed = hardest_putt.mul(fixed.from_ratio(i32(putt.power), 100, nearest), nearest)
+  prove 0 <= speed.raw <= 26 * 65536
+  proof products.bounded(plane.direction(putt.aim).x.raw, 65536, speed.raw, 26 * 65536)
+  proof products.bounded(plane.direction(putt.aim).y.raw, 65536, speed.raw, 26 * 65536)
   @velocity = plane.direction(putt.aim).mul(speed)
   @sails = putt.sails
   @state = :rolling
@@ -83,11 +92,14 @@ pub fn Ball.step(edit self) uses nothing {
   require @state is :rolling
 
   claim never allocates
+  claim never panics
+  claim course.is_open_way(old @position, @position)
 
   ground = course.tile_at(@position)
-  @velocity = slowed(@velocity.add(ground.downhill.mul(slope_pull)))
+  var velocity = slowed(@velocity.add(ground.downhill.mul(slope_pull)))
   @sails = (@sails + 1) % 360
-  windmill.each_touch(@sails, @position, touch => { @velocity = batted(@velocity, touch) })
+  windmill.each_touch(@sails, @position, touch => { velocity = batted(velocity, touch) })
+  @velocity = limited(velocity)
   @move()
 
   if @is_dropping() {
@@ -103,6 +115,13 @@ pub fn slowed(velocity: Vec) -> Vec {
   velocity.mul(speed.sub(friction).div(speed, nearest))
 }
 
+fn limited(velocity: Vec) -> Vec {
+  Vec {
+    x: min(max(velocity.x, top_speed.neg()), top_speed),
+    y: min(max(velocity.y, top_speed.neg()), top_speed),
+  }
+}
+
 // The bounce is worked out as the sail sees it, so a moving sail adds its own speed.
 fn batted(velocity: Vec, touch: Touch) -> Vec {
   sail_velocity = touch.lever.turned_left().mul(sail_spin)
@@ -114,6 +133,9 @@ fn batted(velocity: Vec, touch: Touch) -> Vec {
 // Taking one axis at a time tells which face of a wall was hit, and keeps the ball from slipping
 // between two walls that meet at a corner.
 fn Ball.move(edit self) {
+  claim @position.is_near(old @position, 36 * 65536 / 128)
+  claim course.is_open_way(old @position, @position)
+
   travel = @velocity.mul(step_time)
 
   across = Vec { x: @position.x.add(travel.x), y: @position.y }
@@ -131,6 +153,10 @@ fn Ball.move(edit self) {
 fn rebound(speed: Fixed) -> Fixed { speed.mul(bounciness, :down).neg() }
 
 fn Ball.is_dropping(self) -> Bool {
+  claim if result { @position.is_near(course.cup, cup_radius.raw - 1) }
+
   offset = @position.sub(course.cup)
+  proof products.squares_keep_order(offset.x.raw, cup_radius.raw)
+  proof products.squares_keep_order(offset.y.raw, cup_radius.raw)
   offset.dot(offset) < cup_radius.mul(cup_radius, nearest) and @velocity.length() < fastest_drop
 }

@@ -18,6 +18,7 @@ fn roll(from: Vec, putt: Putt) -> Ball {
     before = ball
     ball.step()
     expect course.tile_at(ball.position) != :wall
+    expect max(ball.velocity.x.abs(), ball.velocity.y.abs()) < top_speed  // It wasn't held back.
     if ball.state is not :rolling { return ball }
     expect real(ball.position.sub(before.position).length()) < 0.35
     if before.compartment() is some(was) and ball.compartment() is some(now) { expect now == was }
@@ -74,6 +75,24 @@ test "even the hardest putt can't pass through a sail" {
   for sails in 0..90 by 18 {
     _ = roll(course.middle_of(20, 5), Putt { aim, power: 100, sails })
   }
+}
+
+test "a slope can't take the ball past the top speed" {
+  var ball = Ball.in_motion(course.middle_of(8, 1), Vec { x: fixed.zero, y: top_speed }, 0)
+  for _ in 0..10 { ball.step() }
+  expect ball.velocity == Vec { x: fixed.zero, y: top_speed }
+}
+
+test "a sail can't bat the ball past the top speed" {
+  // Friction slows every one of these, so only a sail can bring one back up to the limit.
+  var fastest = fixed.zero
+  for sails in 0..90 {
+    var ball = Ball.in_motion(course.middle_of(18, 3), Vec { x: top_speed, y: top_speed }, sails)
+    ball.step()
+    fastest = max(fastest, max(ball.velocity.x.abs(), ball.velocity.y.abs()))
+  }
+
+  expect fastest == top_speed
 }
 
 type Putts = List<Putt> where it.size <= 18

@@ -45,11 +45,35 @@ fn read_tile(symbol: u8) -> Tile {
   Tile.all.first_where(tile => tile.symbol == symbol) else panic("the plan has an unknown tile")
 }
 
-pub fn tile_at(point: Vec) -> Tile { tile_in(point.x.to_int(:floor), point.y.to_int(:floor)) }
+// What the plan shows at a point, whose x and y are in raw units. Everything outside it is wall.
+pub spec fn symbol_at(x: Int, y: Int) -> u8 { symbol_in(x.floor_div(65536), y.floor_div(65536)) }
 
-// Everything outside the map is wall.
+spec fn symbol_in(column: Int, row: Int) -> u8 {
+  opaque
+
+  if 0 <= row < plan.size and 0 <= column < plan[row].size { plan[row][column] } else { '#' }
+}
+
+pub fn tile_at(point: Vec) -> Tile {
+  claim result.symbol == symbol_at(point.x.raw, point.y.raw)
+
+  tile_in(point.x.to_int(:floor), point.y.to_int(:floor))
+}
+
 fn tile_in(column: Int, row: Int) -> Tile {
+  claim result.symbol == symbol_in(column, row)
+
   if 0 <= column < width and 0 <= row < height { tiles[row * width + column] } else { :wall }
+}
+
+// Whether the plan shows no wall at any point on the way, going across and then up or down.
+pub spec fn is_open_way(from: Vec, to: Vec) -> Bool {
+  (every x in min(from.x.raw, to.x.raw)..=max(from.x.raw, to.x.raw) {
+    symbol_at(x, from.y.raw) != '#'
+  })
+    and (every y in min(from.y.raw, to.y.raw)..=max(from.y.raw, to.y.raw) {
+      symbol_at(to.x.raw, y) != '#'
+    })
 }
 
 // A rectangle of tiles that are all the same. Its right and bottom edges are just outside it.

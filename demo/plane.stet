@@ -22,6 +22,11 @@ pub fn Vec.div(self, divisor: Fixed) -> Vec {
 pub fn Vec.dot(self, other: Vec) -> Fixed { @x.mul(other.x, nearest).add(@y.mul(other.y, nearest)) }
 pub fn Vec.length(self) -> Fixed { fixed.hypot(@x, @y, nearest) }
 
+// Whether two points are at most this many raw units apart, on each axis.
+pub spec fn Vec.is_near(self, other: Vec, limit: Int) -> Bool {
+  -limit <= @x.raw - other.x.raw <= limit and -limit <= @y.raw - other.y.raw <= limit
+}
+
 // A quarter turn counterclockwise.
 pub fn Vec.turned_left(self) -> Vec { Vec { x: @y, y: @x.neg() } }
 
@@ -32,7 +37,11 @@ pub inline fn magnitude(raw: i32) -> i32 { max(raw, 0 -% raw) }
 pub type Degrees = Int where 0 <= it < 360
 
 // The vector of length 1 that points this way.
-pub fn direction(angle: Degrees) -> Vec { directions[angle] }
+pub fn direction(angle: Degrees) -> Vec {
+  claim result.is_near(still, 65536)
+
+  directions[angle]
+}
 
 // This takes pi to be 355 / 113, which is closer than a Fixed can tell.
 pub fn radians(angle: Degrees) -> Fixed { fixed.from_ratio(i32(angle * 355), 113 * 180, nearest) }
