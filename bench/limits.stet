@@ -107,10 +107,8 @@ fn play_alone(lie: Ball) -> Int {
   for putt in putts {
     var ball = lie
     ball.strike(putt)
-    while ball.state is :rolling {
-      ball.step()
-      steps += 1
-    }
+    ball.roll_out()
+    steps += ball.steps
   }
 
   steps

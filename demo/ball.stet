@@ -54,24 +54,31 @@ pub Putt is Shown, FromText {
   }
 }
 
-pub type State = rolling | stopped | holed
+// A putt is called off after a minute. The longest that are known take 22 seconds, but slopes and
+// sails keep adding speed, so friction alone is no promise that every putt ends.
+pub const most_steps = 60 * steps_per_second
+
+// A ball is stuck when its putt has been called off.
+pub type State = rolling | stopped | holed | stuck
 
 pub type Ball {
   pub readonly position: Vec,
   pub readonly velocity: Vec = plane.still,
   pub readonly state: State = :stopped,
   pub readonly sails: Degrees = 0,
+  pub readonly steps: Size = 0,  // since it was struck
 }
   claim course.tile_at(@position) != :wall
   claim @velocity.is_near(plane.still, 36 * 65536)
+  claim if @state is :rolling { @steps < 60 * 128 }
 
 pub fn Ball.on_tee() -> Ball { Ball { position: course.tee } }
 
 // A ball that's in the middle of a putt.
-pub fn Ball.in_motion(position: Vec, velocity: Vec, sails: Degrees) -> Ball {
-  require course.tile_at(position) != :wall, velocity == limited(velocity)
+pub fn Ball.in_motion(position: Vec, velocity: Vec, sails: Degrees, steps: Size = 0) -> Ball {
+  require course.tile_at(position) != :wall, velocity == limited(velocity), steps < most_steps
 
-  Ball { position, velocity, state: :rolling, sails }
+  Ball { position, velocity, state: :rolling, sails, steps }
 }
 
 pub fn Ball.strike(edit self, putt: Putt) {
@@ -83,6 +90,7 @@ pub fn Ball.strike(edit self, putt: Putt) {
   proof products.bounded(plane.direction(putt.aim).y.raw, 65536, speed.raw, 26 * 65536)
   @velocity = plane.direction(putt.aim).mul(speed)
   @sails = putt.sails
+  @steps = 0
   @state = :rolling
 }
 
@@ -94,6 +102,8 @@ pub fn Ball.step(edit self) uses nothing {
   claim never allocates
   claim never panics
   claim course.is_open_way(old @position, @position)
+  claim @steps == old @steps + 1
+  claim if @state is :stuck { @steps == 60 * 128 }
 
   ground = course.tile_at(@position)
   var velocity = slowed(@velocity.add(ground.downhill.mul(slope_pull)))
@@ -102,10 +112,28 @@ pub fn Ball.step(edit self) uses nothing {
   @velocity = limited(velocity)
   @move()
 
-  if @is_dropping() {
-    self = Ball { position: course.cup, state: :holed, sails: @sails }
+  // The count goes up last, since a ball that's still rolling has to be under the limit.
+  is_dropping = @is_dropping()
+  @steps += 1
+  if is_dropping {
+    self = Ball { position: course.cup, state: :holed, sails: @sails, steps: @steps }
   } else if @velocity == plane.still and ground is :grass and not windmill.sweeps(@position) {
     @state = :stopped
+  } else if @steps == most_steps {
+    @state = :stuck
+  }
+}
+
+// Plays the rest of a putt.
+pub fn Ball.roll_out(edit self) {
+  claim terminates
+  claim never panics
+  claim @state != :rolling
+
+  while @state is :rolling {
+    decreases most_steps - @steps
+
+    @step()
   }
 }
 

@@ -19,6 +19,7 @@ fn roll(from: Vec, putt: Putt) -> Ball {
     ball.step()
     expect course.tile_at(ball.position) != :wall
     expect max(ball.velocity.x.abs(), ball.velocity.y.abs()) < top_speed  // It wasn't held back.
+    expect ball.state != :stuck
     if ball.state is not :rolling { return ball }
     expect real(ball.position.sub(before.position).length()) < 0.35
     if before.compartment() is some(was) and ball.compartment() is some(now) { expect now == was }
@@ -93,6 +94,31 @@ test "a sail can't bat the ball past the top speed" {
   }
 
   expect fastest == top_speed
+}
+
+test "a ball that's let go on the hub gets stuck" {
+  var ball = Ball.in_motion(windmill.hub, plane.still, 0)
+  ball.roll_out()
+  expect ball.state == :stuck and ball.position == windmill.hub
+}
+
+test "a ball that's let go on any other tile stops or drops by itself" {
+  row = each(0..course.height)
+  for column in 0..course.width {
+    start = course.middle_of(column, row)
+    if course.tile_at(start) is :wall or start == windmill.hub { continue }
+    var ball = Ball.in_motion(start, plane.still, 10)
+    ball.roll_out()
+    expect ball.state is :stopped | :holed
+  }
+}
+
+test "a putt is called off after a minute, unless that step ends it" {
+  (start, speed, state) =
+    each((course.tee, 5, State.stuck), (course.tee, 0, State.stopped), (course.cup, 5, State.holed))
+  var ball = Ball.in_motion(start, Vec { x: fixed.from_int(speed), y: fixed.zero }, 0, steps: 7679)
+  ball.step()
+  expect ball.state == state and ball.steps == 7680
 }
 
 type Putts = List<Putt> where it.size <= 18

@@ -38,12 +38,10 @@ fn play(putts: [Putt], is_watched: Bool) -> Ball? {
 
     ball.strike(putt)
     trail = Trail()
-    var steps = 0
     while ball.state is :rolling {
       ball.step()
       trail.mark(ball.position)
-      steps += 1
-      if is_watched and steps % steps_per_frame == 0 {
+      if is_watched and ball.steps % steps_per_frame == 0 {
         Console.print(rewind + screen.draw(ball, trail))
 
         // This moves the cursor back up, so that the next picture covers this one.
@@ -52,7 +50,8 @@ fn play(putts: [Putt], is_watched: Bool) -> Ball? {
       }
     }
 
-    card.push("Putt {index + 1} ({putt}) {outcome(ball)} after {steps} steps.")
+    card.push("Putt {index + 1} ({putt}) {outcome(ball)} after {ball.steps} steps.")
+    if ball.state is :stuck { ball = Ball.on_tee() }
   }
 
   Console.print(rewind + screen.draw(ball, trail))
@@ -62,5 +61,6 @@ fn play(putts: [Putt], is_watched: Bool) -> Ball? {
 
 fn outcome(ball: Ball) -> Text {
   if ball.state is :holed { return "drops into the cup" }
+  if ball.state is :stuck { return "gets stuck, and goes back to the tee" }
   "stops at ({ball.position.x}, {ball.position.y})"
 }

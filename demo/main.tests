@@ -1,4 +1,6 @@
 import server/scenarios { run_command }
+import ./plane
+import ./windmill
 
 test "with no putts, it draws the ball on the tee" with scenarios {
   scenarios.run(main, autostart: false, () => {
@@ -45,6 +47,12 @@ test "a bad putt is refused before any is played" with scenarios {
     refused = run_command("0,50 {putt}")
     expect refused.exit_code == 2 and refused.stdout == ""
   })
+}
+
+test "a putt that's called off says so" {
+  var ball = Ball.in_motion(windmill.hub, plane.still, 0)
+  ball.roll_out()
+  expect outcome(ball) == "gets stuck, and goes back to the tee"
 }
 
 test "a putt reads back as it's written" (putt: Putt) { expect Putt.read("{putt}") == putt }

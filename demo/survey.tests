@@ -43,7 +43,7 @@ fn lie_after(putts: [Putt]) -> Ball {
   for putt in putts {
     var ball = copy lie
     ball.strike(putt)
-    while ball.state is :rolling { ball.step() }
+    ball.roll_out()
     if ball.state is :stopped { lie = ball }
   }
 

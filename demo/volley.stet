@@ -114,7 +114,7 @@ fn Volley.review_step(edit self, lane: Lane, is_doubtful: Bool, sails: Degrees) 
     return
   }
 
-  var ball = Ball.in_motion(from, velocity, (sails + before) % 360)
+  var ball = Ball.in_motion(from, velocity, (sails + before) % 360, steps: before)
   ball.step()
   @put(lane, ball)
 }
@@ -185,6 +185,7 @@ simd fn Volley.coast(edit self, sails: Degrees) -> (u16, u16) {
     @groups[0].frames.push(frame_of([x, y, vx, vy], 0))
     @groups[1].frames.push(frame_of([x, y, vx, vy], group_size))
     doubtful |= masks.bitmask_x16(k => is_near_cup(x[k], y[k]))
+    if step == ball.most_steps { doubtful = rolling }
     strayed = ~masks.bitmask_x16(k => ground.has(k, x[k], y[k]))
     if rolling & (strayed | doubtful) != 0 {
       @estimates = estimates

@@ -20,13 +20,12 @@ fn expect_plain_paths(edit volley: Volley, lie: Ball, putts: List<Putt>) {
   for lane in putts.size..lanes { expect volley.steps(lane) == 0 }
 }
 
-// Where a ball stops that's let go in the middle of this tile. It isn't let go under the sails,
-// where it could be on a sail's very center line, as no putt can leave it.
+// Where a ball stops that's let go in the middle of this tile.
 fn lie_from(column: Int, row: Int) -> Ball? {
   start = course.middle_of(column, row)
-  if course.tile_at(start) is :wall or windmill.sweeps(start) { return none }
+  if course.tile_at(start) is :wall { return none }
   var ball = Ball.in_motion(start, plane.still, 0)
-  while ball.state is :rolling { ball.step() }
+  ball.roll_out()
   if ball.state is :stopped { ball } else { none }
 }
 
