@@ -19,7 +19,7 @@ SPEC.md leaves its other choices to the builder, and README.md gives them.
 - Each putt sets the sails' angle, which is 0 if it's left out. The survey only tries that angle.
 - The ball can't stop on a slope or under the sails, and it skips the cup at 8 tiles a second or more.
 - The ball's speed is limited to 36 tiles a second on each axis.
-- A ball that's still rolling after a minute is stuck. That ends the putt, and the ball goes back to the tee.
+- A ball that's still rolling after a minute, or whose next step would meet a sail's center line, is stuck. That ends the putt, and the ball goes back to the tee.
 - The survey uses every core, unless STET_CORES limits it. Its answer is the same on any number.
 - Putts after the one that drops are listed as not needed, and there's then no survey.
 - A putt that's malformed or out of range is refused before any is played, with exit code 2.

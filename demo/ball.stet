@@ -102,9 +102,14 @@ pub fn Ball.step(edit self) uses nothing {
   claim never allocates
   claim never panics
   claim course.is_open_way(old @position, @position)
+  claim @state is :stuck and @position == old @position
+    or windmill.passes_no_sail(old @sails, old @position, @position)
   claim @steps == old @steps + 1
-  claim if @state is :stuck { @steps == 60 * 128 }
+  claim if @state is :stuck {
+    @steps == 60 * 128 or (old @position).is_near(windmill.hub, 212_992)
+  }
 
+  (from, angle) = (@position, @sails)
   ground = course.tile_at(@position)
   var velocity = slowed(@velocity.add(ground.downhill.mul(slope_pull)))
   @sails = (@sails + 1) % 360
@@ -115,7 +120,10 @@ pub fn Ball.step(edit self) uses nothing {
   // The count goes up last, since a ball that's still rolling has to be under the limit.
   is_dropping = @is_dropping()
   @steps += 1
-  if is_dropping {
+  if windmill.is_crossed(angle, from, @position) {
+    // A bounce only changes the velocity, so nothing else keeps the ball off a sail's far side.
+    self = Ball { position: from, state: :stuck, sails: @sails, steps: @steps }
+  } else if is_dropping {
     self = Ball { position: course.cup, state: :holed, sails: @sails, steps: @steps }
   } else if @velocity == plane.still and ground is :grass and not windmill.sweeps(@position) {
     @state = :stopped

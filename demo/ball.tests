@@ -96,10 +96,17 @@ test "a sail can't bat the ball past the top speed" {
   expect fastest == top_speed
 }
 
-test "a ball that's let go on the hub gets stuck" {
+test "a ball that's let go on the hub is stuck at once" {
   var ball = Ball.in_motion(windmill.hub, plane.still, 0)
   ball.roll_out()
-  expect ball.state == :stuck and ball.position == windmill.hub
+  expect ball.state == :stuck and ball.position == windmill.hub and ball.steps == 1
+}
+
+test "a ball that's let go deep in a sail's way is stuck, and isn't passed over" {
+  start = windmill.hub.add(Vec { x: fixed.from_int(2), y: fixed.epsilon.neg() })
+  var ball = Ball.in_motion(start, plane.still, 0)
+  ball.step()
+  expect ball.state == :stuck and ball.position == start
 }
 
 test "a ball that's let go on any other tile stops or drops by itself" {

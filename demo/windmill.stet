@@ -2,6 +2,7 @@
 import fixed { Fixed }
 import ./course
 import ./plane { Degrees, Vec, magnitude, nearest }
+import ./products
 
 pub const hub: Vec = course.middle_of(16, 5)
 pub const sail_length: Fixed = fixed.from_ratio(11, 4, nearest)
@@ -38,6 +39,75 @@ pub fn each_touch(angle: Degrees, point: Vec, visit: fn(Touch)) {
     distance = gap.length()
     if distance < contact { visit(Touch { normal: gap.div(distance), lever }) }
   }
+}
+
+// A step from where the sails are at this angle passes through none of them: if either end of it is
+// under the sails, both ends are between the same two.
+pub spec fn passes_no_sail(angle: Degrees, from: Vec, to: Vec) -> Bool {
+  if is_under_sails(from) or is_under_sails(to) {
+    any number in 0..4 {
+      is_after_sail(angle, number, from) and is_after_sail((angle + 1) % 360, number, to)
+    }
+  } else {
+    true
+  }
+}
+
+spec fn is_under_sails(point: Vec) -> Bool {
+  (dx, dy) = (point.x.raw - hub.x.raw, point.y.raw - hub.y.raw)
+  dx * dx + dy * dy <= sail_length.raw * sail_length.raw
+}
+
+// Whether a point is strictly between the center lines of this sail and the next.
+spec fn is_after_sail(angle: Degrees, number: Int, point: Vec) -> Bool {
+  require 0 <= number < 4
+
+  ahead_of(sail(angle, number), point) > 0 and ahead_of(sail(angle, (number + 1) % 4), point) < 0
+}
+
+// How far a point is counterclockwise of a sail's line, in raw units times 65536.
+spec fn ahead_of(along: Vec, point: Vec) -> Int {
+  (point.x.raw - hub.x.raw) * along.y.raw - (point.y.raw - hub.y.raw) * along.x.raw
+}
+
+// Whether a step would start on a sail's center line, end on one or cross one.
+pub inline fn is_crossed(angle: Degrees, from: Vec, to: Vec) -> Bool {
+  claim result == not passes_no_sail(angle, from, to)
+
+  if not (covers(from) or covers(to)) { return false }
+  proof sails_are_square(angle)
+  proof sails_are_square((angle + 1) % 360)
+  before = sides(angle, from)
+  before.0 == 0 or before.1 == 0 or before != sides((angle + 1) % 360, to)
+}
+
+inline fn covers(point: Vec) -> Bool {
+  claim result == is_under_sails(point)
+
+  (dx, dy, radius) =
+    (Int(point.x.raw) - hub.x.raw, Int(point.y.raw) - hub.y.raw, Int(sail_length.raw))
+  proof products.squares_keep_order(dx, radius)
+  proof products.squares_keep_order(dy, radius)
+  -radius <= dx <= radius and -radius <= dy <= radius and dx * dx + dy * dy <= radius * radius
+}
+
+// Which side of the first two sails' lines a point is on. Nothing is rounded, so 0 is right on one.
+fn sides(angle: Degrees, point: Vec) -> (Int, Int) {
+  claim result.0 == ahead_of(sail(angle, 0), point).sign()
+  claim result.1 == ahead_of(sail(angle, 1), point).sign()
+
+  (dx, dy) = (Int(point.x.raw) - hub.x.raw, Int(point.y.raw) - hub.y.raw)
+  (first, second) = (sail(angle, 0), sail(angle, 1))
+  ((dx * first.y.raw - dy * first.x.raw).sign(), (dx * second.y.raw - dy * second.x.raw).sign())
+}
+
+proof fn sails_are_square(angle: Degrees) {
+  spec x = sail(angle, 0).x.raw
+  spec y = sail(angle, 0).y.raw
+
+  claim sail(angle, 1).x.raw == y and sail(angle, 1).y.raw == -x
+  claim sail(angle, 2).x.raw == -x and sail(angle, 2).y.raw == -y
+  claim sail(angle, 3).x.raw == -y and sail(angle, 3).y.raw == x
 }
 
 // A rough test on raw values, for a vector's lanes. If it's false, `each_touch` finds nothing. It
