@@ -12,7 +12,15 @@ pub fn Vec.add(self, other: Vec) -> Vec { Vec { x: @x.add(other.x), y: @y.add(ot
 pub fn Vec.sub(self, other: Vec) -> Vec { Vec { x: @x.sub(other.x), y: @y.sub(other.y) } }
 
 pub fn Vec.mul(self, factor: Fixed) -> Vec {
+  claim is_product(result.x, @x, factor) and is_product(result.y, @y, factor)
+
   Vec { x: @x.mul(factor, nearest), y: @y.mul(factor, nearest) }
+}
+
+// A product that's well within the range is off by at most half a raw unit.
+pub spec fn is_product(product: Fixed, a: Fixed, b: Fixed) -> Bool {
+  exact = a.raw * b.raw
+  not (-(1 << 46) <= exact <= 1 << 46) or -32768 <= product.raw * 65536 - exact <= 32768
 }
 
 pub fn Vec.div(self, divisor: Fixed) -> Vec {
@@ -20,7 +28,28 @@ pub fn Vec.div(self, divisor: Fixed) -> Vec {
 }
 
 pub fn Vec.dot(self, other: Vec) -> Fixed { @x.mul(other.x, nearest).add(@y.mul(other.y, nearest)) }
-pub fn Vec.length(self) -> Fixed { fixed.hypot(@x, @y, nearest) }
+
+pub fn Vec.length(self) -> Fixed {
+  claim result.raw >= 0
+  claim if result == fixed.highest { @square() >= 1 << 60 } else { is_root(result.raw, @square()) }
+
+  fixed.hypot(@x, @y, nearest)
+}
+
+// These are exact, so their unit is a raw unit's square.
+pub spec fn Vec.square(self) -> Int { @x.raw * @x.raw + @y.raw * @y.raw }
+pub spec fn Vec.along(self, other: Vec) -> Int { @x.raw * other.x.raw + @y.raw * other.y.raw }
+pub spec fn Vec.left_of(self, other: Vec) -> Int { @x.raw * other.y.raw - @y.raw * other.x.raw }
+
+// Whether this is the whole number that's nearest to the square's root.
+pub spec fn is_root(root: Int, square: Int) -> Bool {
+  root >= 0 and (root == 0 or root * root - root < square) and square <= root * root + root
+}
+
+// Whether a length is 1, give or take a raw unit.
+pub spec fn Vec.is_unit(self) -> Bool {
+  @is_near(still, 65536) and 65535 * 65535 <= @square() <= 65537 * 65537
+}
 
 // Whether two points are at most this many raw units apart, on each axis.
 pub spec fn Vec.is_near(self, other: Vec, limit: Int) -> Bool {
@@ -38,9 +67,21 @@ pub type Degrees = Int where 0 <= it < 360
 
 // The vector of length 1 that points this way.
 pub fn direction(angle: Degrees) -> Vec {
-  claim result.is_near(still, 65536)
+  claim result.is_unit()
 
   directions[angle]
+}
+
+pub proof fn quarter_turns_are_exact(angle: Degrees) {
+  claim direction((angle + 90) % 360) == direction(angle).turned_left()
+
+  prove turns_evenly(directions) == is_table_even
+}
+
+pub proof fn a_degree_is_small(angle: Degrees) {
+  claim direction((angle + 1) % 360).is_near(direction(angle), 1200)
+
+  prove turns_evenly(directions) == is_table_even
 }
 
 // This takes pi to be 355 / 113, which is closer than a Fixed can tell.
@@ -48,6 +89,19 @@ pub fn radians(angle: Degrees) -> Fixed { fixed.from_ratio(i32(angle * 355), 113
 
 // The table is worked out when the program is built, and even that uses no floats.
 const directions: List<Vec> = List.filled_by(360, angle => work_out_direction(angle))
+
+// The build runs this check for the proofs, which would be slow to go through every angle.
+const is_table_even: Bool = turns_evenly(directions)
+
+fn turns_evenly(table: [Vec]) -> Bool {
+  require table.size == 360
+
+  every angle in 0..360 {
+    table[(angle + 90) % 360] == table[angle].turned_left()
+      and (Int(table[(angle + 1) % 360].x.raw) - table[angle].x.raw).abs() <= 1200
+      and (Int(table[(angle + 1) % 360].y.raw) - table[angle].y.raw).abs() <= 1200
+  }
+}
 
 fn work_out_direction(angle: Degrees) -> Vec {
   within_quarter = angle % 90

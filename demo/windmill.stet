@@ -1,4 +1,6 @@
 // The windmill lies flat, so its four sails sweep the gateway like a revolving door.
+part proofs/windmill
+
 import fixed { Fixed }
 import ./course
 import ./plane { Degrees, Vec, magnitude, nearest }
@@ -33,12 +35,26 @@ pub fn each_touch(angle: Degrees, point: Vec, visit: fn(Touch)) {
   if offset.x.abs() >= reach or offset.y.abs() >= reach { return }
 
   for number in 0..4 {
-    along = sail(angle, number)
-    lever = along.mul(min(max(offset.dot(along), fixed.zero), sail_length))
+    lever = nearest_point(sail(angle, number), offset)
     gap = offset.sub(lever)
     distance = gap.length()
     if distance < contact { visit(Touch { normal: gap.div(distance), lever }) }
   }
+}
+
+// The point of a sail that's nearest to the ball. Both are measured from the hub.
+inline fn nearest_point(along: Vec, offset: Vec) -> Vec {
+  along.mul(min(max(offset.dot(along), fixed.zero), sail_length))
+}
+
+// Whether `each_touch` finds anything.
+pub spec fn touches(angle: Degrees, point: Vec) -> Bool {
+  point.is_near(hub, reach.raw - 1)
+    and any number in 0..4 { touches_sail(sail(angle, number), point.sub(hub)) }
+}
+
+spec fn touches_sail(along: Vec, offset: Vec) -> Bool {
+  offset.sub(nearest_point(along, offset)).length() < contact
 }
 
 // A step from where the sails are at this angle passes through none of them: if either end of it is
@@ -101,15 +117,6 @@ fn sides(angle: Degrees, point: Vec) -> (Int, Int) {
   ((dx * first.y.raw - dy * first.x.raw).sign(), (dx * second.y.raw - dy * second.x.raw).sign())
 }
 
-proof fn sails_are_square(angle: Degrees) {
-  spec x = sail(angle, 0).x.raw
-  spec y = sail(angle, 0).y.raw
-
-  claim sail(angle, 1).x.raw == y and sail(angle, 1).y.raw == -x
-  claim sail(angle, 2).x.raw == -x and sail(angle, 2).y.raw == -y
-  claim sail(angle, 3).x.raw == -y and sail(angle, 3).y.raw == x
-}
-
 // A rough test on raw values, for a vector's lanes. If it's false, `each_touch` finds nothing. It
 // wraps for a point that's far off the course.
 pub inline fn is_in_reach(x: i32, y: i32) -> Bool {
@@ -125,4 +132,18 @@ pub inline fn may_touch(along: Vec, x: i32, y: i32) -> Bool {
   out = magnitude(dx *% ax +% dy *% ay) >> 2
   aside = magnitude(dx *% ay -% dy *% ax) >> 2
   (min(out, aside) < contact.raw + margin) & (max(out, aside) < reach.raw + margin)
+}
+
+pub proof fn rough_tests_miss_nothing(angle: Degrees, point: Vec) {
+  require touches(angle, point)
+
+  claim is_in_reach(point.x.raw, point.y.raw)
+    and may_touch(sail(angle, 0), point.x.raw, point.y.raw)
+
+  sails_are_square(angle)
+  touch_is_beside(sail(angle, 0), point.sub(hub))
+  touch_is_beside(sail(angle, 1), point.sub(hub))
+  touch_is_beside(sail(angle, 2), point.sub(hub))
+  touch_is_beside(sail(angle, 3), point.sub(hub))
+  margin_is_enough(sail(angle, 0), point)
 }

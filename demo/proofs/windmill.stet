@@ -1,0 +1,136 @@
+// The geometry behind windmill.stet's claims. A sail sees a point as some way `out` along it, and
+// some way `aside`. Those are exact, and a tile is 2^32 of their units.
+part of windmill
+
+proof fn sails_are_square(angle: Degrees) {
+  spec x = sail(angle, 0).x.raw
+  spec y = sail(angle, 0).y.raw
+
+  claim sail(angle, 1).x.raw == y and sail(angle, 1).y.raw == -x
+  claim sail(angle, 2).x.raw == -x and sail(angle, 2).y.raw == -y
+  claim sail(angle, 3).x.raw == -y and sail(angle, 3).y.raw == x
+
+  plane.quarter_turns_are_exact(angle)
+  plane.quarter_turns_are_exact((angle + 90) % 360)
+  plane.quarter_turns_are_exact((angle + 180) % 360)
+}
+
+spec fn is_within(number: Int, limit: Int) -> Bool { -limit <= number <= limit }
+
+// The gap that `each_touch` works out is the true one, but for a few raw units of rounding.
+proof fn gap_is_true(along: Vec, offset: Vec) {
+  require along.is_unit(), offset.is_near(plane.still, reach.raw)
+
+  spec gap = offset.sub(nearest_point(along, offset))
+  spec out = offset.along(along)
+
+  claim is_within(gap.left_of(along) - offset.left_of(along), 65536)
+  claim is_within(gap.along(along) - (out - min(max(out, 0), sail_length.raw * 65536)), 8 * 65536)
+
+  (ax, ay) = (along.x.raw, along.y.raw)
+  products.bounded(offset.x.raw, reach.raw, ax, 65536)
+  products.bounded(offset.y.raw, reach.raw, ay, 65536)
+  prove is_within(offset.dot(along).raw * 65536 - out, 65536)
+
+  spec arm = min(max(offset.dot(along), fixed.zero), sail_length).raw
+  products.bounded(ax, 65536, arm, sail_length.raw)
+  products.bounded(ay, 65536, arm, sail_length.raw)
+  rounded_gap(along, offset, arm, gap)
+}
+
+proof fn rounded_gap(along: Vec, offset: Vec, arm: Int, gap: Vec) {
+  spec error_x = (offset.x.raw - gap.x.raw) * 65536 - along.x.raw * arm
+  spec error_y = (offset.y.raw - gap.y.raw) * 65536 - along.y.raw * arm
+
+  require along.is_unit(), 0 <= arm <= sail_length.raw
+  require is_within(error_x, 32768), is_within(error_y, 32768)
+
+  claim is_within(gap.left_of(along) - offset.left_of(along), 65536)
+  claim is_within(gap.along(along) - offset.along(along) + arm * 65536, 7 * 65536)
+
+  products.bounded(error_x, 32768, along.x.raw, 65536)
+  products.bounded(error_x, 32768, along.y.raw, 65536)
+  products.bounded(error_y, 32768, along.x.raw, 65536)
+  products.bounded(error_y, 32768, along.y.raw, 65536)
+  products.bounded(arm, sail_length.raw, along.square() - (1 << 32), 131_073)
+}
+
+// Pythagoras, along a sail and across it.
+proof fn square_splits(vector: Vec, along: Vec) {
+  spec out = vector.along(along)
+  spec aside = vector.left_of(along)
+
+  require along.is_unit()
+
+  claim vector.square() * (65535 * 65535)
+    <= out * out + aside * aside
+    <= vector.square() * (65537 * 65537)
+
+  prove out * out + aside * aside == vector.square() * along.square()
+  mul_monotonic(65535 * 65535, along.square(), vector.square())
+  mul_monotonic(along.square(), 65537 * 65537, vector.square())
+}
+
+// Whether a point is in the rectangle that holds all that two opposite sails can touch.
+spec fn is_beside(out: Int, aside: Int) -> Bool {
+  is_within(out, (reach.raw + 16) * 65536) and is_within(aside, (contact.raw + 16) * 65536)
+}
+
+proof fn touch_is_beside(along: Vec, offset: Vec) {
+  require along.is_unit(), offset.is_near(plane.still, reach.raw)
+
+  claim if touches_sail(along, offset) { is_beside(offset.along(along), offset.left_of(along)) }
+
+  if not touches_sail(along, offset) { return }
+  spec gap = offset.sub(nearest_point(along, offset))
+  gap_is_true(along, offset)
+  products.squares_keep_order(gap.length().raw, contact.raw - 1)
+  parts_are_shorter(gap, along, contact.raw)
+}
+
+proof fn parts_are_shorter(vector: Vec, along: Vec, length: Int) {
+  require along.is_unit(), length >= 0, vector.square() <= length * length
+
+  claim is_within(vector.along(along), length * 65537)
+    and is_within(vector.left_of(along), length * 65537)
+
+  square_splits(vector, along)
+  products.squares_keep_order(vector.along(along), length * 65537)
+  products.squares_keep_order(vector.left_of(along), length * 65537)
+}
+
+proof fn margin_is_enough(along: Vec, point: Vec) {
+  spec out = point.sub(hub).along(along)
+  spec aside = point.sub(hub).left_of(along)
+
+  require along.is_unit(), point.is_near(hub, reach.raw)
+  require is_beside(out, aside) or is_beside(aside, out)
+
+  claim may_touch(along, point.x.raw, point.y.raw)
+
+  // A unit's two parts add up to no more than the root of 2.
+  (wide, tall) = (max(along.x.raw, -along.x.raw), max(along.y.raw, -along.y.raw))
+  prove wide + tall <= 93_000 by {
+    products.squares_keep_order(wide - tall, 0)
+    products.squares_keep_order(wide + tall, 93_000)
+  }
+
+  spec offset = point.sub(hub)
+  dropped_bits(offset.x.raw, along.x.raw)
+  dropped_bits(offset.x.raw, along.y.raw)
+  dropped_bits(offset.y.raw, along.x.raw)
+  dropped_bits(offset.y.raw, along.y.raw)
+}
+
+proof fn dropped_bits(offset: i32, along: i32) {
+  require is_within(offset, reach.raw), is_within(along, 65536)
+
+  spec rough = (offset >> 10) *% (along >> 4)
+
+  claim is_within(rough, 1 << 20)
+    and is_within(rough * 16384 - offset * along, 1024 * max(along, -along) + 52 * 65536)
+
+  products.bounded(offset >> 10, 208, along >> 4, 4096)
+  products.bounded(offset - (offset >> 10) * 1024, 1023, along, max(along, -along))
+  products.bounded(offset >> 10, 208, along - (along >> 4) * 16, 15)
+}
