@@ -106,7 +106,7 @@ pub fn Ball.step(edit self) uses nothing {
     or windmill.passes_no_sail(old @sails, old @position, @position)
   claim @steps == old @steps + 1
   claim if @state is :stuck {
-    @steps == 60 * 128 or (old @position).is_near(windmill.hub, 212_992)
+    @steps == 60 * 128 or windmill.touches(@sails, old @position)
   }
 
   (from, angle) = (@position, @sails)
@@ -116,6 +116,7 @@ pub fn Ball.step(edit self) uses nothing {
   windmill.each_touch(@sails, @position, touch => { velocity = batted(velocity, touch) })
   @velocity = limited(velocity)
   @move()
+  proof windmill.no_sail_is_jumped(angle, from, @position)
 
   // The count goes up last, since a ball that's still rolling has to be under the limit.
   is_dropping = @is_dropping()

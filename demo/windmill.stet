@@ -147,3 +147,20 @@ pub proof fn rough_tests_miss_nothing(angle: Degrees, point: Vec) {
   touch_is_beside(sail(angle, 3), point.sub(hub))
   margin_is_enough(sail(angle, 0), point)
 }
+
+// A ball at its top speed can't get past a sail without touching it first.
+pub proof fn no_sail_is_jumped(angle: Degrees, from: Vec, to: Vec) {
+  require to.is_near(from, 36 * 65536 / 128)
+
+  claim touches((angle + 1) % 360, from) or passes_no_sail(angle, from, to)
+
+  if not (is_under_sails(from) or is_under_sails(to)) { return }
+  (before, after) = (sail(angle, 0), sail((angle + 1) % 360, 0))
+  under_is_near(from, after)
+  under_is_near(to, after)
+  close_is_touching((angle + 1) % 360, from)
+  plane.a_degree_is_small(angle)
+  turn_is_short(before, after, from.sub(hub))
+  travel_is_short(after, from.sub(hub), to.sub(hub))
+  same_sides_pass_no_sail(angle, from, to)
+}

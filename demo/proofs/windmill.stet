@@ -134,3 +134,133 @@ proof fn dropped_bits(offset: i32, along: i32) {
   products.bounded(offset - (offset >> 10) * 1024, 1023, along, max(along, -along))
   products.bounded(offset >> 10, 208, along - (along >> 4) * 16, 15)
 }
+
+// This ties `touches` to the code that it describes.
+pub fn finds_a_touch(angle: Degrees, point: Vec) -> Bool {
+  claim result == touches(angle, point)
+
+  var is_found = false
+  each_touch(angle, point, _ => { is_found = true })
+  is_found
+}
+
+// A step goes at most `long` along a sail or across it, and at most `short` in one of the two.
+const long = 26_100
+const short = 18_500
+
+proof fn travel_is_short(along: Vec, from: Vec, to: Vec) {
+  spec out = to.along(along) - from.along(along)
+  spec aside = to.left_of(along) - from.left_of(along)
+
+  require along.is_unit(), to.is_near(from, 36 * 65536 / 128)
+
+  claim is_within(out, long * 65536) and is_within(aside, long * 65536)
+  claim is_within(out, short * 65536) or is_within(aside, short * 65536)
+
+  spec travel = to.sub(from)
+  prove travel.along(along) == out and travel.left_of(along) == aside
+  products.squares_keep_order(travel.x.raw, 36 * 65536 / 128)
+  products.squares_keep_order(travel.y.raw, 36 * 65536 / 128)
+  square_splits(travel, along)
+  products.squares_keep_order(out, long * 65536)
+  products.squares_keep_order(aside, long * 65536)
+  products.squares_keep_order(out, short * 65536)
+  products.squares_keep_order(aside, short * 65536)
+}
+
+proof fn turn_is_short(before: Vec, after: Vec, offset: Vec) {
+  require after.is_near(before, 1200), offset.is_near(plane.still, reach.raw)
+
+  claim is_within(offset.along(after) - offset.along(before), short * 65536)
+  claim is_within(offset.left_of(after) - offset.left_of(before), short * 65536)
+
+  products.bounded(offset.x.raw, reach.raw, after.x.raw - before.x.raw, 1200)
+  products.bounded(offset.x.raw, reach.raw, after.y.raw - before.y.raw, 1200)
+  products.bounded(offset.y.raw, reach.raw, after.x.raw - before.x.raw, 1200)
+  products.bounded(offset.y.raw, reach.raw, after.y.raw - before.y.raw, 1200)
+}
+
+proof fn under_is_near(point: Vec, along: Vec) {
+  require along.is_unit()
+
+  claim if is_under_sails(point) {
+    point.is_near(hub, sail_length.raw)
+      and is_within(point.sub(hub).along(along), sail_length.raw * 65537)
+      and is_within(point.sub(hub).left_of(along), sail_length.raw * 65537)
+  }
+
+  if not is_under_sails(point) { return }
+  products.squares_keep_order(point.x.raw - hub.x.raw, sail_length.raw)
+  products.squares_keep_order(point.y.raw - hub.y.raw, sail_length.raw)
+  parts_are_shorter(point.sub(hub), along, sail_length.raw)
+}
+
+// Whether one step could take a point onto either of two opposite sails.
+spec fn is_close(out: Int, aside: Int) -> Bool {
+  tip = sail_length.raw * 65537
+  (is_within(out, tip + short * 65536) and is_within(aside, long * 65536))
+    or (is_within(out, tip + long * 65536) and is_within(aside, short * 65536))
+}
+
+proof fn close_is_touching(angle: Degrees, point: Vec) {
+  spec out = point.sub(hub).along(sail(angle, 0))
+  spec aside = point.sub(hub).left_of(sail(angle, 0))
+
+  require point.is_near(hub, reach.raw - 1)
+
+  claim if is_close(out, aside) or is_close(aside, out) { touches(angle, point) }
+
+  sails_are_square(angle)
+  close_touches_sail(sail(angle, 0), point.sub(hub))
+  close_touches_sail(sail(angle, 1), point.sub(hub))
+  close_touches_sail(sail(angle, 2), point.sub(hub))
+  close_touches_sail(sail(angle, 3), point.sub(hub))
+}
+
+proof fn close_touches_sail(along: Vec, offset: Vec) {
+  require along.is_unit(), offset.is_near(plane.still, reach.raw)
+
+  claim if offset.along(along) >= 0 and is_close(offset.along(along), offset.left_of(along)) {
+    touches_sail(along, offset)
+  }
+
+  if offset.along(along) < 0 or not is_close(offset.along(along), offset.left_of(along)) { return }
+  gap_is_true(along, offset)
+  short_parts_touch(offset.sub(nearest_point(along, offset)), along)
+}
+
+proof fn short_parts_touch(gap: Vec, along: Vec) {
+  spec out = gap.along(along)
+  spec aside = gap.left_of(along)
+
+  require along.is_unit(),
+    is_within(out, (long + 16) * 65536),
+    is_within(aside, (long + 16) * 65536)
+  require is_within(out, (short + 16) * 65536) or is_within(aside, (short + 16) * 65536)
+
+  claim gap.length() < contact
+
+  square_splits(gap, along)
+  products.squares_keep_order(out, (long + 16) * 65536)
+  products.squares_keep_order(aside, (long + 16) * 65536)
+  products.squares_keep_order(out, (short + 16) * 65536)
+  products.squares_keep_order(aside, (short + 16) * 65536)
+  products.squares_keep_order(gap.length().raw - 1, contact.raw - 1)
+}
+
+spec fn are_on_one_side(a: Int, b: Int) -> Bool { (a > 0 and b > 0) or (a < 0 and b < 0) }
+
+proof fn same_sides_pass_no_sail(angle: Degrees, from: Vec, to: Vec) {
+  spec before = sail(angle, 0)
+  spec after = sail((angle + 1) % 360, 0)
+
+  require from.is_near(hub, reach.raw), to.is_near(hub, reach.raw)
+
+  claim if are_on_one_side(from.sub(hub).along(before), to.sub(hub).along(after))
+      and are_on_one_side(from.sub(hub).left_of(before), to.sub(hub).left_of(after)) {
+    passes_no_sail(angle, from, to)
+  }
+
+  sails_are_square(angle)
+  sails_are_square((angle + 1) % 360)
+}
