@@ -7,7 +7,7 @@ import ./windmill { Touch }
 
 // A power of two, so that a step's length is exact.
 pub const steps_per_second = 128
-const step_time: Fixed = fixed.from_ratio(1, steps_per_second, nearest)
+pub const step_time: Fixed = fixed.from_ratio(1, steps_per_second, nearest)
 
 // What friction takes from the speed in a step, and what a slope adds. A slope is the stronger, so
 // the ball can't stop on one.

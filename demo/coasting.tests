@@ -1,8 +1,4 @@
-import fixed { Fixed }
 import random
-import ./plane { Vec, nearest }
-
-fn vector(x: i32, y: i32) -> Vec { Vec { x: Fixed { raw: x }, y: Fixed { raw: y } } }
 
 // Tries the worst estimates that are allowed, on the flat and on each slope.
 fn expect_plain_step(vx: i32, vy: i32) {

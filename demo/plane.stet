@@ -8,6 +8,9 @@ pub data Vec { x: Fixed, y: Fixed }
 
 pub const still: Vec = Vec { x: fixed.zero, y: fixed.zero }
 
+// Makes one from raw values.
+pub fn vector(x: i32, y: i32) -> Vec { Vec { x: Fixed { raw: x }, y: Fixed { raw: y } } }
+
 pub fn Vec.add(self, other: Vec) -> Vec { Vec { x: @x.add(other.x), y: @y.add(other.y) } }
 pub fn Vec.sub(self, other: Vec) -> Vec { Vec { x: @x.sub(other.x), y: @y.sub(other.y) } }
 

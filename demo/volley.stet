@@ -2,12 +2,12 @@
 //
 // The lanes only know how to coast. When a ball may have met a wall, a sail or the cup, or is about
 // to stop, that step is done again by a real Ball.
-import fixed { Fixed }
+import fixed
 import masks
 import ./ball { Ball, Putt }
 import ./coasting
 import ./course
-import ./plane { Degrees, Vec, magnitude }
+import ./plane { Degrees, Vec, magnitude, vector }
 import ./windmill
 
 pub const lanes = 16
@@ -34,8 +34,6 @@ pub data Group {
 
 // The frames after each step. A ball's part of them means nothing past its own last step.
 pub fn Group.path(self) -> [Frame] { @frames[1..] }
-
-fn vector(x: i32, y: i32) -> Vec { Vec { x: Fixed { raw: x }, y: Fixed { raw: y } } }
 
 // The patch that each ball is on, and what its slope adds to a velocity in a step.
 data Ground {
