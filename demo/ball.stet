@@ -95,7 +95,7 @@ pub fn Ball.strike(edit self, putt: Putt) {
 }
 
 // Moves the ball on by one step. It uses no port, so only the ball itself decides what happens.
-// volley.stet has its own version of a step that meets nothing, which has to change with this one.
+// motion.stet has its own version of a step that meets nothing, which is proved to match this one.
 pub fn Ball.step(edit self) uses nothing {
   require @state is :rolling
 
@@ -107,6 +107,13 @@ pub fn Ball.step(edit self) uses nothing {
   claim @steps == old @steps + 1
   claim if @state is :stuck {
     @steps == 60 * 128 or windmill.touches(@sails, old @position)
+  }
+
+  claim @sails == (old @sails + 1) % 360
+  claim if (old self).meets_nothing() {
+    @state is :rolling
+      and @position == (old self).coasted_position()
+      and @velocity == (old self).coasted_velocity()
   }
 
   (from, angle) = (@position, @sails)
@@ -132,6 +139,33 @@ pub fn Ball.step(edit self) uses nothing {
     @state = :stuck
   }
 }
+
+// The same step, for claims, which can't call a function that edits.
+pub fn Ball.stepped(take self) -> Ball {
+  require @state is :rolling
+
+  claim never panics
+
+  @step()
+  self
+}
+
+// Whether the next step is left to the slope and to friction.
+pub spec fn Ball.meets_nothing(self) -> Bool {
+  to = @coasted_position()
+  @coasted_velocity() != plane.still
+    and @coasted_velocity().is_near(plane.still, top_speed.raw)
+    and not windmill.touches((@sails + 1) % 360, @position)
+    and course.is_clear(@position, to)
+    and not to.is_near(course.cup, cup_radius.raw - 1)
+    and @steps + 1 < most_steps
+}
+
+pub spec fn Ball.coasted_velocity(self) -> Vec {
+  slowed(@velocity.add(course.tile_at(@position).downhill.mul(slope_pull)))
+}
+
+pub spec fn Ball.coasted_position(self) -> Vec { @position.add(@coasted_velocity().mul(step_time)) }
 
 // Plays the rest of a putt.
 pub fn Ball.roll_out(edit self) {

@@ -76,6 +76,11 @@ pub spec fn is_open_way(from: Vec, to: Vec) -> Bool {
     })
 }
 
+// Whether a step of less than a tile meets no wall.
+pub inline fn is_clear(from: Vec, to: Vec) -> Bool {
+  tile_at(Vec { x: to.x, y: from.y }) != :wall and tile_at(to) != :wall
+}
+
 // A rectangle of tiles that are all the same. Its right and bottom edges are just outside it.
 pub data Patch { left: u8, top: u8, right: u8, bottom: u8 }
 

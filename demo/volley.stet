@@ -7,6 +7,7 @@ import masks
 import ./ball { Ball, Putt }
 import ./coasting
 import ./course
+import ./motion { Motion }
 import ./plane { Degrees, Vec, magnitude, vector }
 import ./windmill
 
@@ -106,8 +107,7 @@ fn Volley.review_step(edit self, lane: Lane, is_doubtful: Bool, sails: Degrees) 
   from = frames[before].position(member)
   to = frames[before + 1].position(member)
   velocity = frames[before].velocity(member)
-  across = Vec { x: to.x, y: from.y }
-  if not is_doubtful and course.tile_at(across) != :wall and course.tile_at(to) != :wall {
+  if not is_doubtful and course.is_clear(from, to) {
     @ground.put(lane, to)
     return
   }
@@ -137,7 +137,7 @@ fn Volley.put(edit self, lane: Lane, ball: Ball) {
 
 fn Ground.put(edit self, lane: Lane, point: Vec) {
   patch = course.patch_at(point)
-  pull = course.tile_at(point).downhill.mul(ball.slope_pull)
+  pull = motion.pull_at(point)
   @left[lane] = fixed.from_int(patch.left).raw
   @top[lane] = fixed.from_int(patch.top).raw
   @right[lane] = fixed.from_int(patch.right).raw
@@ -149,44 +149,30 @@ fn Ground.put(edit self, lane: Lane, point: Vec) {
 // Adds frames until a rolling ball needs a look. Returns the lanes that left their patches in the
 // last frame, and those whose step there may be wrong for some other reason.
 simd fn Volley.coast(edit self, sails: Degrees) -> (u16, u16) {
-  var step = @groups[0].frames.size - 1, estimates = @estimates
-  var x = @row(step, 0), y = @row(step, 1), vx = @row(step, 2), vy = @row(step, 3)
+  var step = @groups[0].frames.size - 1
+  var motions = Motions {
+    x: @row(step, 0),
+    y: @row(step, 1),
+    vx: @row(step, 2),
+    vy: @row(step, 3),
+    estimates: @estimates,
+  }
+
   (ground, rolling) = (@ground, @rolling)
   is_sloping = rolling & masks.bitmask_x16(k => ground.pull_x[k] | ground.pull_y[k] != 0) != 0
   loop {
     step += 1
-    var doubtful = u16(0)
-    if rolling & masks.bitmask_x16(k => windmill.is_in_reach(x[k], y[k])) != 0 {
-      along = windmill.sail((sails + step) % 360, 0)
-      doubtful = masks.bitmask_x16(k => windmill.may_touch(along, x[k], y[k]))
-    }
-
-    if is_sloping {
-      for k in 0..lanes {
-        vx[k] = vx[k] +% ground.pull_x[k]
-        vy[k] = vy[k] +% ground.pull_y[k]
-        estimates[k] = coasting.estimate_on_slope(vx[k], vy[k], estimates[k])
-      }
-    }
-
-    doubtful |= ~masks.bitmask_x16(k => coasting.can_coast(vx[k], vy[k]))
-    for k in 0..lanes {
-      speed = coasting.speed(vx[k], vy[k], estimates[k])
-      loss = coasting.loss_at(speed)
-      estimates[k] = coasting.next_estimate(speed)
-      vx[k] = coasting.slowed(vx[k], loss)
-      vy[k] = coasting.slowed(vy[k], loss)
-      x[k] = x[k] +% coasting.travel(vx[k])
-      y[k] = y[k] +% coasting.travel(vy[k])
-    }
-
-    @groups[0].frames.push(frame_of([x, y, vx, vy], 0))
-    @groups[1].frames.push(frame_of([x, y, vx, vy], group_size))
-    doubtful |= masks.bitmask_x16(k => is_near_cup(x[k], y[k]))
+    var doubtful = motions.near_sails(rolling, (sails + step) % 360)
+    if is_sloping { motions.pull(ground) }
+    doubtful |= ~masks.bitmask_x16(k => coasting.can_coast(motions.vx[k], motions.vy[k]))
+    motions.coast()
+    @groups[0].frames.push(motions.frame(0))
+    @groups[1].frames.push(motions.frame(group_size))
+    doubtful |= masks.bitmask_x16(k => motions.get(k).is_near_cup())
     if step == ball.most_steps { doubtful = rolling }
-    strayed = ~masks.bitmask_x16(k => ground.has(k, x[k], y[k]))
+    strayed = ~masks.bitmask_x16(k => ground.has(k, motions.x[k], motions.y[k]))
     if rolling & (strayed | doubtful) != 0 {
-      @estimates = estimates
+      @estimates = motions.estimates
       return (rolling & strayed, rolling & doubtful)
     }
   }
@@ -200,17 +186,39 @@ inline fn Volley.row(self, step: Int, part: Int) -> Row {
   row
 }
 
-inline fn frame_of(rows: [Row; 4], first: Lane) -> Frame {
+// Every lane's Motion, with a row for each part.
+data Motions { x: Row, y: Row, vx: Row, vy: Row, estimates: Row }
+
+inline fn Motions.get(self, k: Lane) -> Motion {
+  Motion { x: @x[k], y: @y[k], vx: @vx[k], vy: @vy[k], estimate: @estimates[k] }
+}
+
+inline fn Motions.set(edit self, k: Lane, to: Motion) {
+  (@x[k], @y[k], @vx[k], @vy[k], @estimates[k]) = (to.x, to.y, to.vx, to.vy, to.estimate)
+}
+
+inline fn Motions.near_sails(self, rolling: u16, angle: Degrees) -> u16 {
+  if rolling & masks.bitmask_x16(k => windmill.is_in_reach(@x[k], @y[k])) == 0 { return 0 }
+  along = windmill.sail(angle, 0)
+  masks.bitmask_x16(k => windmill.may_touch(along, @x[k], @y[k]))
+}
+
+inline fn Motions.pull(edit self, ground: Ground) {
+  for k in 0..lanes { @set(k, @get(k).pulled(ground.pull_x[k], ground.pull_y[k])) }
+}
+
+inline fn Motions.coast(edit self) {
+  for k in 0..lanes { @set(k, @get(k).coasted()) }
+}
+
+inline fn Motions.frame(self, first: Lane) -> Frame {
+  rows = [@x, @y, @vx, @vy]
   var frame = Frame {}
   for part in 0..4 {
     for k in 0..group_size { frame.rows[part][k] = rows[part][first + k] }
   }
 
   frame
-}
-
-inline fn is_near_cup(x: i32, y: i32) -> Bool {
-  max(magnitude(x -% course.cup.x.raw), magnitude(y -% course.cup.y.raw)) < ball.cup_radius.raw
 }
 
 inline fn Ground.has(self, lane: Lane, x: i32, y: i32) -> Bool {
