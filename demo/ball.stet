@@ -84,6 +84,8 @@ pub fn Ball.in_motion(position: Vec, velocity: Vec, sails: Degrees, steps: Size 
 pub fn Ball.strike(edit self, putt: Putt) {
   require @state is :stopped
 
+  claim never panics
+
   speed = hardest_putt.mul(fixed.from_ratio(i32(putt.power), 100, nearest), nearest)
   prove 0 <= speed.raw <= 26 * 65536
   proof products.bounded(plane.direction(putt.aim).x.raw, 65536, speed.raw, 26 * 65536)
@@ -148,6 +150,29 @@ pub fn Ball.stepped(take self) -> Ball {
 
   @step()
   self
+}
+
+pub spec fn Ball.struck(self, putt: Putt) -> Ball {
+  claim if @state is :stopped {
+    result.state is :rolling and result.steps == 0 and result.sails == putt.sails
+  }
+
+  var ball = self
+  if @state is :stopped { ball.strike(putt) }
+  ball
+}
+
+// The ball after this many steps, or at the end of its putt if that comes first.
+pub spec fn Ball.after(self, count: Int) -> Ball {
+  require count >= 0
+
+  claim if result.state is :rolling {
+    result.steps == @steps + count and result.sails == (@sails + count) % 360
+  }
+
+  if count == 0 { return self }
+  before = @after(count - 1)
+  if before.state is :rolling { before.stepped() } else { before }
 }
 
 // Whether the next step is left to the slope and to friction.

@@ -84,14 +84,34 @@ pub inline fn is_clear(from: Vec, to: Vec) -> Bool {
 // A rectangle of tiles that are all the same. Its right and bottom edges are just outside it.
 pub data Patch { left: u8, top: u8, right: u8, bottom: u8 }
 
+pub spec fn Patch.has(self, point: Vec) -> Bool {
+  @left * 65536 <= point.x.raw < @right * 65536 and @top * 65536 <= point.y.raw < @bottom * 65536
+}
+
 // A large patch that has this point in it.
 pub fn patch_at(point: Vec) -> Patch {
   require tile_at(point) != :wall
 
-  patches[point.y.to_int(:floor) * width + point.x.to_int(:floor)]
+  claim result.has(point)
+  claim every other: Vec {
+    if result.has(other) { tile_at(other) == tile_at(point) }
+  }
+
+  (column, row) = (point.x.to_int(:floor), point.y.to_int(:floor))
+  prove patches[row * width + column].is_around(column, row)
+  patches[row * width + column]
 }
 
-const patches: List<Patch> = List.filled_by(tiles.size, at => patch_around(at % width, at / width))
+// Each tile's patch is checked when the program is built.
+type Patches = List<Patch> where every at in 0..it.size { it[at].is_around(at % width, at / width) }
+
+const patches: Patches = List.filled_by(tiles.size, at => patch_around(at % width, at / width))
+
+fn Patch.is_around(self, column: Int, row: Int) -> Bool {
+  @left <= column < @right and @top <= row < @bottom and every y in Int(@top)..@bottom {
+    every x in Int(@left)..@right { tile_in(x, y) == tile_in(column, row) }
+  }
+}
 
 // Pushes out each side in turn, for as long as any of them will go.
 fn patch_around(column: Int, row: Int) -> Patch {

@@ -42,10 +42,13 @@ pub spec fn Motion.is_of(self, real: Ball) -> Bool {
     and coasting.is_estimate(@estimate, @vx, @vy)
 }
 
+pub spec fn Motion.is_near_sails(self, angle: Degrees) -> Bool {
+  windmill.is_in_reach(@x, @y) and windmill.may_touch(windmill.sail(angle, 0), @x, @y)
+}
+
 // Whether a lane's step passes all of its quick tests. `angle` is where the sails have turned to.
 pub spec fn is_sure(pulled: Motion, angle: Degrees) -> Bool {
-  not (windmill.is_in_reach(pulled.x, pulled.y)
-      and windmill.may_touch(windmill.sail(angle, 0), pulled.x, pulled.y))
+  not pulled.is_near_sails(angle)
     and coasting.can_coast(pulled.vx, pulled.vy)
     and not pulled.coasted().is_near_cup()
 }

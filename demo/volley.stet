@@ -2,13 +2,15 @@
 //
 // The lanes only know how to coast. When a ball may have met a wall, a sail or the cup, or is about
 // to stop, that step is done again by a real Ball.
+part proofs/volley
+
 import fixed
 import masks
 import ./ball { Ball, Putt }
 import ./coasting
 import ./course
 import ./motion { Motion }
-import ./plane { Degrees, Vec, magnitude, vector }
+import ./plane { Degrees, Vec, vector }
 import ./windmill
 
 pub const lanes = 16
@@ -70,38 +72,119 @@ pub fn Volley.steps(self, lane: Lane) -> Size {
   @groups[lane / group_size].steps[lane % group_size]
 }
 
+// A lane's position and velocity in each frame.
+pub spec fn Volley.path_of(self, lane: Lane) -> List<(Vec, Vec)> {
+  @groups[lane / group_size].frames.map(
+    frame => (frame.position(lane % group_size), frame.velocity(lane % group_size))
+  )
+}
+
+// Whether a path begins with this many moments of a real ball's.
+pub spec fn follows(start: Ball, path: [(Vec, Vec)], count: Int) -> Bool {
+  count <= path.size and every step in 0..count {
+    path[step] == (start.after(step).position, start.after(step).velocity)
+  }
+}
+
+// Whether a real ball's putt takes this path and this many steps, and ends in this way.
+pub spec fn is_whole_putt(start: Ball, path: [(Vec, Vec)], steps: Int, is_holed: Bool) -> Bool {
+  if steps < 0 { return false }
+  end = start.after(steps)
+  follows(start, path, steps + 1)
+    and end.state != :rolling
+    and end.steps == steps
+    and is_holed == (end.state is :holed)
+}
+
 pub fn Volley.play(edit self, lie: Ball, take putts: List<Putt>) {
   require lie.state is :stopped, 1 <= putts.size <= lanes
   require putts.all(putt => putt.sails == putts[0].sails)  // The balls share one windmill.
 
+  claim @putts == old putts
+  claim every lane, putt in @putts {
+    is_whole_putt(lie.struck(putt), @path_of(lane), @steps(lane), @is_holed[lane])
+  }
+
+  claim every lane in @putts.size..lanes { @steps(lane) == 0 }
+
+  sails = putts[0].sails
+  starts: Starts = proof_only(putts.map(putt => lie.struck(putt)))
+  @strike(lie, putts)
+  prove @keeps_up(starts, 0, 0)
+  while @rolling != 0 {
+    invariant @keeps_up(starts, 0, 0)
+
+    (strayed, doubtful) = @coast(sails, starts)
+    var waiting = u64(strayed | doubtful)
+    while waiting != 0 {
+      invariant waiting < 1 << lanes and @keeps_up(starts, waiting, doubtful)
+
+      lane = masks.first_set_bit(waiting)
+      waiting = masks.clear_first_set_bit(waiting)
+      @review_step(
+        lane,
+        is_doubtful: (doubtful >> lane) & 1 == 1,
+        sails: sails,
+        start: proof_only(starts[lane]),
+      )
+    }
+  }
+
+  prove every k in 0..starts.size {
+    is_whole_putt(starts[k], @path_of(k), @steps(k), @is_holed[k])
+  } by {
+    unfold @track(k).is_right(starts[k])
+  }
+
+  @putts = putts
+}
+
+// Each lane's ball as it was struck.
+type Starts = ProofOnly<List<Ball>>
+
+// Forgets the last putts, and puts these into the first frame.
+fn Volley.strike(edit self, lie: Ball, putts: [Putt]) {
+  require lie.state is :stopped, putts.size <= lanes
+
+  claim @has_struck(lie, putts, putts.size)
+
+  @clear()
+  for lane, putt in putts {
+    invariant @has_struck(lie, putts, lane)
+
+    var ball = lie
+    ball.strike(putt)
+    @put(lane, ball)
+    prove @track(lane).is_right(lie.struck(putt))
+  }
+}
+
+fn Volley.clear(edit self) {
+  claim @has_frames(1) and every k in 0..lanes { @track(k).is_unused() }
+
   for edit group in @groups {
-    group.frames.truncate(1)
+    group.frames.clear()
+    group.frames.push(Frame {})
     group.steps = [0; group_size]
   }
 
   @is_holed = [false; lanes]
-  for lane, putt in putts {
-    var ball = lie
-    ball.strike(putt)
-    @rolling |= u16(1) << lane
-    @put(lane, ball)
-  }
-
-  sails = putts[0].sails
-  @putts = putts
-  while @rolling != 0 {
-    (strayed, doubtful) = @coast(sails)
-    var waiting = u64(strayed | doubtful)
-    while waiting != 0 {
-      lane = masks.first_set_bit(waiting)
-      waiting = masks.clear_first_set_bit(waiting)
-      @review_step(lane, is_doubtful: (doubtful >> lane) & 1 == 1, sails: sails)
-    }
-  }
+  @rolling = 0
 }
 
 // Keeps the lane's last step if it only crossed to another patch, and otherwise does it again.
-fn Volley.review_step(edit self, lane: Lane, is_doubtful: Bool, sails: Degrees) {
+fn Volley.review_step(
+  edit self,
+  lane: Lane,
+  is_doubtful: Bool,
+  sails: Degrees,
+  start: ProofOnly<Ball>,
+) {
+  proved require is_start(start, sails), @track(lane).awaits_review(start, is_doubtful)
+
+  claim @track(lane).is_right(start) and @only_changed(old self, lane)
+
+  proof unfold @track(lane).awaits_review(start, is_doubtful)
   frames = @groups[lane / group_size].frames
   (before, member) = (frames.size - 2, lane % group_size)
   from = frames[before].position(member)
@@ -113,12 +196,16 @@ fn Volley.review_step(edit self, lane: Lane, is_doubtful: Bool, sails: Degrees) 
   }
 
   var ball = Ball.in_motion(from, velocity, (sails + before) % 360, steps: before)
+  prove ball == start.after(before)
   ball.step()
+  prove ball == start.after(before + 1)
   @put(lane, ball)
 }
 
 // Puts a ball into the latest frame.
 fn Volley.put(edit self, lane: Lane, ball: Ball) {
+  claim @track(lane).replaces((old self).track(lane), ball) and @only_changed(old self, lane)
+
   edit group = @groups[lane / group_size]
   (step, member) = (group.frames.size - 1, lane % group_size)
   for at, part in [ball.position.x, ball.position.y, ball.velocity.x, ball.velocity.y] {
@@ -128,6 +215,7 @@ fn Volley.put(edit self, lane: Lane, ball: Ball) {
   if ball.state is :rolling {
     @ground.put(lane, ball.position)
     @estimates[lane] = ball.velocity.length().raw
+    @rolling |= u16(1) << lane
   } else {
     group.steps[member] = step
     @rolling &= ~(u16(1) << lane)
@@ -136,6 +224,9 @@ fn Volley.put(edit self, lane: Lane, ball: Ball) {
 }
 
 fn Ground.put(edit self, lane: Lane, point: Vec) {
+  claim @of(lane).suits(point)
+  claim every other in 0..lanes { other == lane or @of(other) == (old self).of(other) }
+
   patch = course.patch_at(point)
   pull = motion.pull_at(point)
   @left[lane] = fixed.from_int(patch.left).raw
@@ -148,7 +239,11 @@ fn Ground.put(edit self, lane: Lane, point: Vec) {
 
 // Adds frames until a rolling ball needs a look. Returns the lanes that left their patches in the
 // last frame, and those whose step there may be wrong for some other reason.
-simd fn Volley.coast(edit self, sails: Degrees) -> (u16, u16) {
+simd fn Volley.coast(edit self, sails: Degrees, starts: Starts) -> (u16, u16) {
+  proved require @keeps_up(starts, 0, 0), every start in starts { is_start(start, sails) }
+
+  claim @keeps_up(starts, result.0 | result.1, result.1)
+
   var step = @groups[0].frames.size - 1
   var motions = Motions {
     x: @row(step, 0),
@@ -159,26 +254,66 @@ simd fn Volley.coast(edit self, sails: Degrees) -> (u16, u16) {
   }
 
   (ground, rolling) = (@ground, @rolling)
-  is_sloping = rolling & masks.bitmask_x16(k => ground.pull_x[k] | ground.pull_y[k] != 0) != 0
+  is_sloping = ground.slopes_under(rolling)
   loop {
+    invariant @keeps_up(starts, 0, 0) and @has_frames(step + 1)
+    invariant @ground == ground and @rolling == rolling
+    invariant every k in 0..lanes { motions.get(k) == @track(k).latest() }
+
+    spec earlier = self
+    spec before = motions
     step += 1
-    var doubtful = motions.near_sails(rolling, (sails + step) % 360)
-    if is_sloping { motions.pull(ground) }
-    doubtful |= ~masks.bitmask_x16(k => coasting.can_coast(motions.vx[k], motions.vy[k]))
-    motions.coast()
-    @groups[0].frames.push(motions.frame(0))
-    @groups[1].frames.push(motions.frame(group_size))
-    doubtful |= masks.bitmask_x16(k => motions.get(k).is_near_cup())
+    var doubtful = motions.step(ground, is_sloping, rolling, (sails + step) % 360)
+    @add_frame(motions)
     if step == ball.most_steps { doubtful = rolling }
     strayed = ~masks.bitmask_x16(k => ground.has(k, motions.x[k], motions.y[k]))
-    if rolling & (strayed | doubtful) != 0 {
-      @estimates = motions.estimates
-      return (rolling & strayed, rolling & doubtful)
+    prove every k in 0..min(starts.size, lanes) {
+      is_start(starts[k], sails) and earlier.track(k).is_right(starts[k])
     }
+
+    prove every k in 0..lanes {
+      earlier.track(k).latest() == before.get(k) and earlier.track(k).plot == ground.of(k)
+    }
+
+    prove every k in 0..lanes {
+      has(strayed, k) == not ground.of(k).has(vector(motions.x[k], motions.y[k]))
+    }
+
+    prove every k in 0..min(starts.size, lanes) {
+      (not has(rolling, k) or @track(k).awaits_review(starts[k], has(doubtful, k)))
+        and ((has(rolling, k) and (has(strayed, k) or has(doubtful, k)))
+          or @track(k).is_right(starts[k]))
+    } by {
+      coasting_keeps_up(
+        earlier.track(k),
+        starts[k],
+        sails,
+        before.after_pull(k, ground, is_sloping),
+        has(doubtful, k),
+      )
+    }
+
+    if rolling & (strayed | doubtful) != 0 { return (rolling & strayed, rolling & doubtful) }
   }
 }
 
+inline fn Volley.add_frame(edit self, motions: Motions) {
+  claim every at in 0..2 {
+    @groups[at].frames.size == (old self).groups[at].frames.size + 1
+  }
+
+  claim every k in 0..lanes { @track(k) == (old self).track(k).then(motions.get(k)) }
+
+  @groups[0].frames.push(motions.frame(0))
+  @groups[1].frames.push(motions.frame(group_size))
+  @estimates = motions.estimates
+}
+
 inline fn Volley.row(self, step: Int, part: Int) -> Row {
+  claim every k in 0..lanes {
+    result[k] == @groups[k / group_size].frames[step].rows[part][k % group_size]
+  }
+
   (first, second) = (@groups[0].frames[step].rows[part], @groups[1].frames[step].rows[part])
   var row = zeros
   for k in 0..group_size { row[k] = first[k] }
@@ -197,21 +332,61 @@ inline fn Motions.set(edit self, k: Lane, to: Motion) {
   (@x[k], @y[k], @vx[k], @vy[k], @estimates[k]) = (to.x, to.y, to.vx, to.vy, to.estimate)
 }
 
+// Returns the lanes whose step may be wrong, even if it meets no wall.
+inline fn Motions.step(
+  edit self,
+  ground: Ground,
+  is_sloping: Bool,
+  rolling: u16,
+  angle: Degrees,
+) -> u16 {
+  claim every k in 0..lanes {
+    @get(k) == (old self).after_pull(k, ground, is_sloping).coasted()
+  }
+
+  claim every k in 0..lanes {
+    if has(rolling, k) and not has(result, k) {
+      motion.is_sure((old self).after_pull(k, ground, is_sloping), angle)
+    }
+  }
+
+  near_sails = @near_sails(rolling, angle)
+  if is_sloping { @pull(ground) }
+  coasters = masks.bitmask_x16(k => coasting.can_coast(@vx[k], @vy[k]))
+  @coast()
+  near_sails | ~coasters | masks.bitmask_x16(k => @get(k).is_near_cup())
+}
+
 inline fn Motions.near_sails(self, rolling: u16, angle: Degrees) -> u16 {
+  claim every k in 0..lanes {
+    if has(rolling, k) and @get(k).is_near_sails(angle) { has(result, k) }
+  }
+
   if rolling & masks.bitmask_x16(k => windmill.is_in_reach(@x[k], @y[k])) == 0 { return 0 }
   along = windmill.sail(angle, 0)
   masks.bitmask_x16(k => windmill.may_touch(along, @x[k], @y[k]))
 }
 
 inline fn Motions.pull(edit self, ground: Ground) {
+  claim every k in 0..lanes { @get(k) == (old self).after_pull(k, ground, true) }
+
   for k in 0..lanes { @set(k, @get(k).pulled(ground.pull_x[k], ground.pull_y[k])) }
 }
 
 inline fn Motions.coast(edit self) {
+  claim every k in 0..lanes { @get(k) == (old self).get(k).coasted() }
+
   for k in 0..lanes { @set(k, @get(k).coasted()) }
 }
 
 inline fn Motions.frame(self, first: Lane) -> Frame {
+  require first == 0 or first == group_size
+
+  claim every k in 0..group_size {
+    result.position(k) == vector(@x[first + k], @y[first + k])
+      and result.velocity(k) == vector(@vx[first + k], @vy[first + k])
+  }
+
   rows = [@x, @y, @vx, @vy]
   var frame = Frame {}
   for part in 0..4 {
@@ -219,6 +394,12 @@ inline fn Motions.frame(self, first: Lane) -> Frame {
   }
 
   frame
+}
+
+inline fn Ground.slopes_under(self, rolling: u16) -> Bool {
+  claim result or every k in 0..lanes { not has(rolling, k) or @of(k).pull == plane.still }
+
+  rolling & masks.bitmask_x16(k => @pull_x[k] | @pull_y[k] != 0) != 0
 }
 
 inline fn Ground.has(self, lane: Lane, x: i32, y: i32) -> Bool {
