@@ -100,6 +100,7 @@ pub fn Volley.play(edit self, lie: Ball, take putts: List<Putt>) {
   require lie.state is :stopped, 1 <= putts.size <= lanes
   require putts.all(putt => putt.sails == putts[0].sails)  // The balls share one windmill.
 
+  claim terminates
   claim @putts == old putts
   claim every lane, putt in @putts {
     is_whole_putt(lie.struck(putt), @path_of(lane), @steps(lane), @is_holed[lane])
@@ -113,11 +114,15 @@ pub fn Volley.play(edit self, lie: Ball, take putts: List<Putt>) {
   prove @keeps_up(starts, 0, 0)
   while @rolling != 0 {
     invariant @keeps_up(starts, 0, 0)
+    decreases ball.most_steps + 1 - @groups[0].frames.size
 
     (strayed, doubtful) = @coast(sails, starts)
+    spec frame_count = @groups[0].frames.size
     var waiting = u64(strayed | doubtful)
     while waiting != 0 {
       invariant waiting < 1 << lanes and @keeps_up(starts, waiting, doubtful)
+      invariant @groups[0].frames.size == frame_count
+      decreases waiting
 
       lane = masks.first_set_bit(waiting)
       waiting = masks.clear_first_set_bit(waiting)
@@ -241,8 +246,10 @@ fn Ground.put(edit self, lane: Lane, point: Vec) {
 // last frame, and those whose step there may be wrong for some other reason.
 simd fn Volley.coast(edit self, sails: Degrees, starts: Starts) -> (u16, u16) {
   proved require @keeps_up(starts, 0, 0), every start in starts { is_start(start, sails) }
+  proved require @rolling != 0
 
   claim @keeps_up(starts, result.0 | result.1, result.1)
+  claim (old self).groups[0].frames.size < @groups[0].frames.size <= ball.most_steps + 1
 
   var step = @groups[0].frames.size - 1
   var motions = Motions {
@@ -255,10 +262,13 @@ simd fn Volley.coast(edit self, sails: Degrees, starts: Starts) -> (u16, u16) {
 
   (ground, rolling) = (@ground, @rolling)
   is_sloping = ground.slopes_under(rolling)
+  proof rolling_has_time_left(self, starts, sails)
   loop {
     invariant @keeps_up(starts, 0, 0) and @has_frames(step + 1)
     invariant @ground == ground and @rolling == rolling
     invariant every k in 0..lanes { motions.get(k) == @track(k).latest() }
+    invariant (old self).groups[0].frames.size <= step + 1 <= ball.most_steps
+    decreases ball.most_steps - step
 
     spec earlier = self
     spec before = motions

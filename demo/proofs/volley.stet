@@ -193,3 +193,14 @@ proof fn coasting_keeps_up(
     prove start.after(step) == real.stepped()
   }
 }
+
+proof fn rolling_has_time_left(volley: Volley, starts: [Ball], sails: Degrees) {
+  require volley.rolling != 0, volley.keeps_up(starts, 0, 0)
+  require every start in starts { is_start(start, sails) }
+
+  claim volley.groups[0].frames.size <= ball.most_steps
+
+  spec k = masks.first_set_bit(volley.rolling)
+  prove k < lanes and volley.track(k).is_rolling
+  unfold volley.track(k).is_right(starts[k])
+}
