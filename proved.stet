@@ -85,6 +85,25 @@ pub proof fn roots_are_close(a: Fixed) {
   claim below * below <= a.raw * 65536 <= above * above and above - below <= 1
 }
 
+pub proof fn lengths_are_close(x: Fixed, y: Fixed) {
+  spec square = x.raw * x.raw + y.raw * y.raw
+  spec below = fixed.hypot(x, y, :floor).raw
+  spec above = fixed.hypot(x, y, :ceiling).raw
+
+  claim below * below <= square and above - below <= 1
+  claim above == fixed.highest.raw or square <= above * above
+}
+
+// The claims above let off a result that has saturated, so this says that it had reason to.
+pub proof fn nothing_saturates_early(a: Fixed, b: Fixed, rounding: Round) {
+  claim if is_saturated(a.mul(b, rounding)) { size_of(a.raw * b.raw) > 2_147_483_646 * 65536 }
+  claim if is_saturated(a.div(b, rounding)) {
+    size_of(a.raw * 65536) > 2_147_483_646 * size_of(b.raw)
+  }
+}
+
+spec fn size_of(number: Int) -> Int { max(number, -number) }
+
 spec fn is_saturated(number: Fixed) -> Bool { number == fixed.lowest or number == fixed.highest }
 
 // The error is how far a result is above the truth, where `step` is one raw unit.
