@@ -109,12 +109,9 @@ proof fn places_continue(done: [u8], fraction: Int, count: Int) {
   claim fraction == 0 or places.size > 0 and places[places.size - 1] != '0'
 
   if fraction == 0 { return }
-  prove count > 0
   spec rest = fraction * 10 % 65536
   spec more = done + [u8('0' + fraction * 10 / 65536)]
-  prove rest * (1 << (count - 1)) % 65536 == 0 by { cases count }
   places_continue(more, rest, count - 1)
-  prove done + places == more + decimal_places(rest, count - 1)
   prove value_of_digits(more, 10) * 65536 + rest
     == 10 * (value_of_digits(done, 10) * 65536 + fraction)
 }

@@ -87,9 +87,6 @@ pub fn Ball.strike(edit self, putt: Putt) {
   claim never panics
 
   speed = hardest_putt.mul(fixed.from_ratio(i32(putt.power), 100, nearest), nearest)
-  prove 0 <= speed.raw <= 26 * 65536
-  proof products.bounded(plane.direction(putt.aim).x.raw, 65536, speed.raw, 26 * 65536)
-  proof products.bounded(plane.direction(putt.aim).y.raw, 65536, speed.raw, 26 * 65536)
   @velocity = plane.direction(putt.aim).mul(speed)
   @sails = putt.sails
   @steps = 0

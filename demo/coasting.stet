@@ -69,7 +69,6 @@ pub inline fn speed(vx: i32, vy: i32, estimate: i32) -> i32 {
   (root, remainder) = last_digits(vx, vy, estimate -% leeway, 6)
   proof if is_coasting(vx, vy) and is_estimate(estimate, vx, vy) {
     bounds_are_moderate(vx, vy, estimate - leeway, estimate + leeway)
-    roots_are_unique(root + Int(remainder > root), vector(vx, vy).length().raw, vx * vx + vy * vy)
   }
 
   root +% i32(remainder > root)
@@ -95,7 +94,6 @@ inline fn last_digits(x: i32, y: i32, least: i32, count: Int) -> (i32, i32) {
 
   var remainder = x *% x +% y *% y -% least *% least, root = least <<% count
   spec var found = Int(least)
-  proof if is_suited { first_remainder_fits(x, y, least, count) }
   for place in reverse 0..count {
     invariant if is_suited {
       is_partial_root(square, found, place, root, remainder)
@@ -106,7 +104,6 @@ inline fn last_digits(x: i32, y: i32, least: i32, count: Int) -> (i32, i32) {
     bit = i32(1) << (2 * place)
     cost = root +% bit
     fits = remainder >= cost
-    proof if is_suited { next_digit(square, found, place, root, remainder) }
     spec found += if fits { 1 << place } else { 0 }
     remainder = if fits { remainder -% cost } else { remainder }
     root = if fits { (root >> 1) +% bit } else { root >> 1 }
@@ -140,6 +137,7 @@ inline fn divide_byte(dividend: u32, divisor: u32) -> u32 {
   twice = once +% once
   var both = dividend
   for round in 0..4 {
+    // Each round adds two bits to the quotient.
     invariant if fits { is_division(both, dividend, divisor, 1 << (2 * round)) }
 
     spec before = both
@@ -193,7 +191,5 @@ pub proof fn slows_as_a_ball(vx: i32, vy: i32, estimate: i32) {
   loss_is_nearest(length, loss)
   products.bounded(vx, length, loss, loss)
   products.bounded(vy, length, loss, loss)
-  products.bounded(vx, too_fast, 65536 - loss, 65536)
-  products.bounded(vy, too_fast, 65536 - loss, 65536)
   friction_is_steady(vx, vy, length, 65536 - loss, after.x.raw, after.y.raw)
 }

@@ -98,7 +98,6 @@ pub fn patch_at(point: Vec) -> Patch {
   }
 
   (column, row) = (point.x.to_int(:floor), point.y.to_int(:floor))
-  prove patches[row * width + column].is_around(column, row)
   patches[row * width + column]
 }
 

@@ -67,7 +67,6 @@ pub proof fn steps_as_a_ball(real: Ball, before: Motion, pulled: Motion) {
   claim after.is_of(real.stepped())
 
   (low, high) = (before.estimate - coasting.leeway, before.estimate + coasting.leeway)
-  products.squares_keep_order(pull.x.raw + pull.y.raw, ball.slope_pull.raw)
   products.nudge(before.vx, before.vy, low, high, pull.x.raw, pull.y.raw, ball.slope_pull.raw)
   prove vector(pulled.vx, pulled.vy) == real.velocity.add(pull)
   coasting.slows_as_a_ball(pulled.vx, pulled.vy, pulled.estimate)

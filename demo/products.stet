@@ -22,9 +22,6 @@ pub proof fn widen(x: Int, y: Int, low: Int, high: Int, lower: Int, higher: Int)
   require is_length_in(x, y, low, high), lower <= low, high <= higher
 
   claim is_length_in(x, y, lower, higher)
-
-  squares_keep_order(high, higher)
-  if lower > 0 { squares_keep_order(lower, low) }
 }
 
 pub proof fn scale(x: Int, y: Int, low: Int, high: Int, factor: Int) {
@@ -32,16 +29,6 @@ pub proof fn scale(x: Int, y: Int, low: Int, high: Int, factor: Int) {
 
   claim is_length_in(x, y, low, high)
     == is_length_in(x * factor, y * factor, low * factor, high * factor)
-
-  prove factor * factor > 0
-
-  factors_keep_order(x * x + y * y, low * low, factor * factor)
-  factors_keep_order(x * x + y * y, high * high, factor * factor)
-}
-
-proof fn factors_keep_order(a: Int, b: Int, factor: Int) {
-  require factor > 0
-  claim (a < b) == (a * factor < b * factor)
 }
 
 // Adding (dx, dy) changes a vector's length by no more than its own.

@@ -111,17 +111,15 @@ pub fn Volley.play(edit self, lie: Ball, take putts: List<Putt>) {
   sails = putts[0].sails
   starts: Starts = proof_only(putts.map(putt => lie.struck(putt)))
   @strike(lie, putts)
-  prove @keeps_up(starts, 0, 0)
   while @rolling != 0 {
+    // Every lane is right so far, and none waits for a review.
     invariant @keeps_up(starts, 0, 0)
     decreases ball.most_steps + 1 - @groups[0].frames.size
 
     (strayed, doubtful) = @coast(sails, starts)
-    spec frame_count = @groups[0].frames.size
     var waiting = u64(strayed | doubtful)
     while waiting != 0 {
       invariant waiting < 1 << lanes and @keeps_up(starts, waiting, doubtful)
-      invariant @groups[0].frames.size == frame_count
       decreases waiting
 
       lane = masks.first_set_bit(waiting)
@@ -137,8 +135,6 @@ pub fn Volley.play(edit self, lie: Ball, take putts: List<Putt>) {
 
   prove every k in 0..starts.size {
     is_whole_putt(starts[k], @path_of(k), @steps(k), @is_holed[k])
-  } by {
-    unfold @track(k).is_right(starts[k])
   }
 
   @putts = putts
@@ -201,7 +197,6 @@ fn Volley.review_step(
   }
 
   var ball = Ball.in_motion(from, velocity, (sails + before) % 360, steps: before)
-  prove ball == start.after(before)
   ball.step()
   prove ball == start.after(before + 1)
   @put(lane, ball)
@@ -265,7 +260,6 @@ simd fn Volley.coast(edit self, sails: Degrees, starts: Starts) -> (u16, u16) {
   proof rolling_has_time_left(self, starts, sails)
   loop {
     invariant @keeps_up(starts, 0, 0) and @has_frames(step + 1)
-    invariant @ground == ground and @rolling == rolling
     invariant every k in 0..lanes { motions.get(k) == @track(k).latest() }
     invariant (old self).groups[0].frames.size <= step + 1 <= ball.most_steps
     decreases ball.most_steps - step

@@ -141,6 +141,8 @@ pub proof fn rough_tests_miss_nothing(angle: Degrees, point: Vec) {
     and may_touch(sail(angle, 0), point.x.raw, point.y.raw)
 
   sails_are_square(angle)
+
+  // The touch may be on any of the four sails.
   touch_is_beside(sail(angle, 0), point.sub(hub))
   touch_is_beside(sail(angle, 1), point.sub(hub))
   touch_is_beside(sail(angle, 2), point.sub(hub))

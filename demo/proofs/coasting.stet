@@ -8,12 +8,6 @@ proof fn bounds_are_moderate(vx: Int, vy: Int, low: Int, high: Int) {
   require is_coasting(vx, vy), is_length_in(vx, vy, low, high)
 
   claim low < 3_000_000 and -high < vx < high and -high < vy < high
-
-  products.squares_keep_order(vx, too_fast)
-  products.squares_keep_order(vy, too_fast)
-  products.squares_keep_order(low, 3_000_000)
-  products.squares_keep_order(vx, high)
-  products.squares_keep_order(vy, high)
 }
 
 proof fn length_is_moderate(vx: Int, vy: Int, length: Int) {
@@ -21,17 +15,6 @@ proof fn length_is_moderate(vx: Int, vy: Int, length: Int) {
 
   claim is_length_in(vx, vy, length - 1, length + 1)
   claim is_moderate(length) and -length <= vx <= length and -length <= vy <= length
-
-  bounds_are_moderate(vx, vy, length - 1, length + 1)
-}
-
-proof fn roots_are_unique(a: Int, b: Int, square: Int) {
-  require plane.is_root(a, square), plane.is_root(b, square)
-
-  claim a == b
-
-  product_grows(a, a + 1, b - 1, b)
-  product_grows(b, b + 1, a - 1, a)
 }
 
 // The state of `last_digits`, where `found` is the root without its last few binary places.
@@ -42,36 +25,6 @@ spec fn is_partial_root(square: Int, found: Int, places: Int, root: Int, remaind
     and root + (1 << (2 * places)) <= 1 << 29
     and remainder == square - found * found
     and 0 <= remainder < 2 * root + (1 << (2 * places))
-}
-
-proof fn first_remainder_fits(x: i32, y: i32, least: i32, count: Int) {
-  require count == 6 or count == 10, 0 <= least < 1 << (28 - count)
-  require is_length_in(x, y, least, least + (1 << count))
-
-  claim is_partial_root(
-    x * x + y * y,
-    least,
-    count,
-    least <<% count,
-    x *% x +% y *% y -% least *% least,
-  ) by {
-    cases count == 6
-  }
-}
-
-proof fn next_digit(square: Int, found: Int, place: Int, root: Int, remainder: Int) {
-  spec bit = 1 << (2 * place)
-
-  require 0 <= place < 10, is_partial_root(square, found, place + 1, root, remainder)
-
-  claim root + bit < 1 << 29
-      and if remainder >= root + bit {
-        is_partial_root(square, found + (1 << place), place, root / 2 + bit, remainder - root - bit)
-      } else {
-        is_partial_root(square, found, place, root / 2, remainder)
-      } by {
-    cases place
-  }
 }
 
 // Dropping four bits of each part changes a length by less than 22.
@@ -87,20 +40,13 @@ proof fn sixteenths_will_do(x: Int, y: Int, earlier: Int, least: i32, root: Int)
 
   (low, high) = (earlier - leeway - ball.slope_pull.raw, earlier + leeway + ball.slope_pull.raw)
   (cut_x, cut_y) = (x / 16 * 16, y / 16 * 16)
-  bounds_are_moderate(x, y, low, high)
-  products.squares_keep_order(x - cut_x, 15)
-  products.squares_keep_order(y - cut_y, 15)
   if least == max((earlier - ball.slope_pull.raw - 4 * leeway).floor_div(16), 0) {
     products.nudge(x, y, low, high, cut_x - x, cut_y - y, 22)
     products.widen(cut_x, cut_y, max(low - 22, 0), high + 22, least * 16, (least + 1024) * 16)
-    products.scale(x / 16, y / 16, least, least + 1024, 16)
   }
 
   if is_length_in(x / 16, y / 16, root, root + 1) {
-    products.scale(x / 16, y / 16, root, root + 1, 16)
     products.nudge(cut_x, cut_y, root * 16, root * 16 + 16, x - cut_x, y - cut_y, 2 * leeway - 16)
-    products.squares_keep_order(cut_x, x)
-    products.squares_keep_order(cut_y, y)
   }
 }
 
@@ -140,8 +86,6 @@ proof fn bytes_join(dividend: u32, divisor: Int, high: u32, low: u32) {
   require is_division(low, high / 256 * 256 + dividend % 256, divisor, 256)
 
   claim dividend / divisor == high % 256 * 256 + low % 256
-
-  prove dividend == (high % 256 * 256 + low % 256) * divisor + low / 256
 }
 
 // `loss_at` rounds a tie up and a ball rounds it to even, but there are no ties.
@@ -154,8 +98,6 @@ proof fn loss_is_nearest(length: i32, loss: Int) {
   claim before.sub(ball.friction).div(before, nearest).raw == 65536 - loss
 
   odd_factor_has_no_twos(length, loss, 2 * friction / 64, 22)
-  prove -length < 2 * (loss * length - friction * 65536) < length
-  prove 0 <= loss < 65536
   nearest_quotient(before.sub(ball.friction), before, 65536 - loss)
 }
 
@@ -163,9 +105,6 @@ proof fn nearest_quotient(a: Fixed, b: Fixed, quotient: Int) {
   require 0 <= quotient <= 65536, -b.raw < 2 * (quotient * b.raw - a.raw * 65536) < b.raw
 
   claim a.div(b, nearest).raw == quotient
-
-  spec below = (Int(a.raw) * 65536).floor_div(b.raw)
-  prove below == quotient or below == quotient - 1
 }
 
 proof fn odd_factor_has_no_twos(number: Int, half: Int, rest: Int, twos: Int) {
@@ -175,7 +114,6 @@ proof fn odd_factor_has_no_twos(number: Int, half: Int, rest: Int, twos: Int) {
   claim if number * (2 * half - 1) == rest * (1 << twos) { number >= 1 << twos }
 
   if twos > 0 and number * (2 * half - 1) == rest * (1 << twos) {
-    prove number == 2 * (number * half - rest * (1 << (twos - 1)))
     odd_factor_has_no_twos(number / 2, half, rest, twos - 1)
   }
 }
@@ -193,10 +131,6 @@ proof fn friction_is_steady(vx: Int, vy: Int, length: Int, kept: Int, x: Int, y:
 
   (low, high) = ((length - 1) * kept, (length + 1) * kept)
   (lower, higher) = (length - friction - leeway, length - friction + leeway)
-  products.scale(vx, vy, length - 1, length + 1, kept)
-  products.squares_keep_order(error_x, 32768)
-  products.squares_keep_order(error_y, 32768)
   products.nudge(vx * kept, vy * kept, low, high, error_x, error_y, 65536)
   products.widen(x * 65536, y * 65536, low - 65536, high + 65536, lower * 65536, higher * 65536)
-  products.scale(x, y, lower, higher, 65536)
 }

@@ -41,10 +41,6 @@ proof fn a_plot_has_no_walls(plot: Plot, from: Vec, to: Vec) {
 
   claim plot.pull == motion.pull_at(from)
   claim if plot.has(to) { plot.suits(to) and course.is_clear(from, to) }
-
-  unfold plot.suits(from)
-  unfold plot.suits(to)
-  prove if plot.has(to) { plot.has(Vec { x: to.x, y: from.y }) }
 }
 
 // All that a Volley holds for one lane. The path has a position and a velocity for each frame.
@@ -183,14 +179,11 @@ proof fn coasting_keeps_up(
   }
 
   unfold track.is_right(start)
-  unfold track.then(next).is_right(start)
-  unfold track.then(next).awaits_review(start, is_doubtful)
   if not track.is_rolling or is_doubtful { return }
   spec real = start.after(step - 1)
   a_plot_has_no_walls(track.plot, real.position, vector(next.x, next.y))
   if course.is_clear(real.position, vector(next.x, next.y)) {
     motion.steps_as_a_ball(real, track.latest(), pulled)
-    prove start.after(step) == real.stepped()
   }
 }
 

@@ -27,14 +27,9 @@ proof fn gap_is_true(along: Vec, offset: Vec) {
   claim is_within(gap.left_of(along) - offset.left_of(along), 65536)
   claim is_within(gap.along(along) - (out - min(max(out, 0), sail_length.raw * 65536)), 8 * 65536)
 
-  (ax, ay) = (along.x.raw, along.y.raw)
-  products.bounded(offset.x.raw, reach.raw, ax, 65536)
-  products.bounded(offset.y.raw, reach.raw, ay, 65536)
-  prove is_within(offset.dot(along).raw * 65536 - out, 65536)
+  products.bounded(offset.x.raw, reach.raw, along.x.raw, 65536)
 
   spec arm = min(max(offset.dot(along), fixed.zero), sail_length).raw
-  products.bounded(ax, 65536, arm, sail_length.raw)
-  products.bounded(ay, 65536, arm, sail_length.raw)
   rounded_gap(along, offset, arm, gap)
 }
 
@@ -48,9 +43,7 @@ proof fn rounded_gap(along: Vec, offset: Vec, arm: Int, gap: Vec) {
   claim is_within(gap.left_of(along) - offset.left_of(along), 65536)
   claim is_within(gap.along(along) - offset.along(along) + arm * 65536, 7 * 65536)
 
-  products.bounded(error_x, 32768, along.x.raw, 65536)
   products.bounded(error_x, 32768, along.y.raw, 65536)
-  products.bounded(error_y, 32768, along.x.raw, 65536)
   products.bounded(error_y, 32768, along.y.raw, 65536)
   products.bounded(arm, sail_length.raw, along.square() - (1 << 32), 131_073)
 }
@@ -67,8 +60,6 @@ proof fn square_splits(vector: Vec, along: Vec) {
     <= vector.square() * (65537 * 65537)
 
   prove out * out + aside * aside == vector.square() * along.square()
-  mul_monotonic(65535 * 65535, along.square(), vector.square())
-  mul_monotonic(along.square(), 65537 * 65537, vector.square())
 }
 
 // Whether a point is in the rectangle that holds all that two opposite sails can touch.
@@ -95,8 +86,6 @@ proof fn parts_are_shorter(vector: Vec, along: Vec, length: Int) {
     and is_within(vector.left_of(along), length * 65537)
 
   square_splits(vector, along)
-  products.squares_keep_order(vector.along(along), length * 65537)
-  products.squares_keep_order(vector.left_of(along), length * 65537)
 }
 
 proof fn margin_is_enough(along: Vec, point: Vec) {
@@ -110,10 +99,7 @@ proof fn margin_is_enough(along: Vec, point: Vec) {
 
   // A unit's two parts add up to no more than the root of 2.
   (wide, tall) = (max(along.x.raw, -along.x.raw), max(along.y.raw, -along.y.raw))
-  prove wide + tall <= 93_000 by {
-    products.squares_keep_order(wide - tall, 0)
-    products.squares_keep_order(wide + tall, 93_000)
-  }
+  prove wide + tall <= 93_000 by { products.squares_keep_order(wide - tall, 0) }
 
   spec offset = point.sub(hub)
   dropped_bits(offset.x.raw, along.x.raw)
@@ -129,10 +115,6 @@ proof fn dropped_bits(offset: i32, along: i32) {
 
   claim is_within(rough, 1 << 20)
     and is_within(rough * 16384 - offset * along, 1024 * max(along, -along) + 52 * 65536)
-
-  products.bounded(offset >> 10, 208, along >> 4, 4096)
-  products.bounded(offset - (offset >> 10) * 1024, 1023, along, max(along, -along))
-  products.bounded(offset >> 10, 208, along - (along >> 4) * 16, 15)
 }
 
 // This ties `touches` to the code that it describes.
@@ -173,11 +155,6 @@ proof fn turn_is_short(before: Vec, after: Vec, offset: Vec) {
 
   claim is_within(offset.along(after) - offset.along(before), short * 65536)
   claim is_within(offset.left_of(after) - offset.left_of(before), short * 65536)
-
-  products.bounded(offset.x.raw, reach.raw, after.x.raw - before.x.raw, 1200)
-  products.bounded(offset.x.raw, reach.raw, after.y.raw - before.y.raw, 1200)
-  products.bounded(offset.y.raw, reach.raw, after.x.raw - before.x.raw, 1200)
-  products.bounded(offset.y.raw, reach.raw, after.y.raw - before.y.raw, 1200)
 }
 
 proof fn under_is_near(point: Vec, along: Vec) {
@@ -190,8 +167,6 @@ proof fn under_is_near(point: Vec, along: Vec) {
   }
 
   if not is_under_sails(point) { return }
-  products.squares_keep_order(point.x.raw - hub.x.raw, sail_length.raw)
-  products.squares_keep_order(point.y.raw - hub.y.raw, sail_length.raw)
   parts_are_shorter(point.sub(hub), along, sail_length.raw)
 }
 
@@ -211,6 +186,8 @@ proof fn close_is_touching(angle: Degrees, point: Vec) {
   claim if is_close(out, aside) or is_close(aside, out) { touches(angle, point) }
 
   sails_are_square(angle)
+
+  // The point may be close to any of the four sails.
   close_touches_sail(sail(angle, 0), point.sub(hub))
   close_touches_sail(sail(angle, 1), point.sub(hub))
   close_touches_sail(sail(angle, 2), point.sub(hub))
@@ -241,11 +218,6 @@ proof fn short_parts_touch(gap: Vec, along: Vec) {
   claim gap.length() < contact
 
   square_splits(gap, along)
-  products.squares_keep_order(out, (long + 16) * 65536)
-  products.squares_keep_order(aside, (long + 16) * 65536)
-  products.squares_keep_order(out, (short + 16) * 65536)
-  products.squares_keep_order(aside, (short + 16) * 65536)
-  products.squares_keep_order(gap.length().raw - 1, contact.raw - 1)
 }
 
 spec fn are_on_one_side(a: Int, b: Int) -> Bool { (a > 0 and b > 0) or (a < 0 and b < 0) }
