@@ -55,6 +55,8 @@ The rounding is Stet's own `Round`:
 
 A putt is an aim in degrees (0 is to the right and 90 is up), a power from 1 to 100, and optionally the angle of the sails as you strike. The arrows point downhill.
 
+A putt is called off if the ball is still rolling after a minute, or is about to pass through a sail. The ball is then *stuck*, and goes back to the tee. No putt is known to do either.
+
 ```text
 ████████████████████████████████████████████████████████████████████████
 ██            v v v       ██████████████                      < < < < ██
@@ -88,14 +90,25 @@ These are from a 2.1 GHz Xeon with AVX-512.
 The arithmetic is tuned for results that seldom saturate, and is slower where many do. The survey plays 16 putts at once in a vector's lanes (demo/volley.stet), and hashes many stretches of their paths at once too (demo/fingerprint.stet). It takes about twice as long with only AVX2, and about 15 seconds as JavaScript, which has no vectors.
 
 ## What's proved
-For all inputs and every rounding mode:
+**The package,** for all inputs and every rounding mode:
 - Each call in the table above gives the exact answer, rounded and clamped as described, with the outcomes given for a zero divisor and a negative root. exact.stet defines those answers. For the roots, that rests on a check of each entry in their table, which runs when the program is built.
-- Without using those definitions, proved.stet shows that sums don't wrap, that no product, quotient or root has the wrong sign, and that a product or a quotient that hasn't saturated is less than a step from the truth, or at most half a step when it's rounded to the nearest.
+- Without using those definitions, proved.stet shows that sums don't wrap, that no product, quotient or root has the wrong sign, and that a product or a quotient that hasn't saturated is less than a step from the truth, or at most half a step when it's rounded to the nearest. Neither saturates unless its true size is within two steps of 32768, or more.
 - None of those calls panics or loops forever. The compiler checks that they don't allocate, except in a JavaScript build.
-- In the demo, the center of a `Ball`, which is what you putt, is never on a tile that the course calls a wall. Looking a tile up is only tested, and so are the balls in the survey's lanes.
+- The five constants have their stated values, numbers compare by their values, and a number prints as its exact value, with no zeros at the end of a fraction.
+
+**The demo's ball,** which counts as a point, from any start, including one that `Ball.in_motion` makes:
+- Its speed is at most 36 tiles a second on each axis, even after a sail has batted it. That's because each step holds it to that limit.
+- It's never on a wall of the plan in demo/course.stet, and no step passes over one. A step goes across and then up or down, so a straight line between its ends can clip a corner.
+- It can't get past a sail without touching it. Once it touches, a bounce should turn it away, but that isn't proved. Instead the rule is checked on every step, and a ball that would meet a sail's center line stays where it was, and is stuck. That check is proved to miss no step that has an end under the sails, and doesn't stay between the same two.
+- Every putt ends within 7,680 steps, which is a minute. That too is checked on every step, and doesn't follow from friction.
+- A ball only gets stuck after that minute, or while it touches a sail. A step of a rolling ball never panics or allocates.
+
+**The survey's lanes** (`Volley.play`) always finish, and give each putt exactly the positions, velocities, number of steps and outcome that a `Ball` would, from any lie and with any timing. That covers their wrapping arithmetic, their estimates of speed, and their rough tests for walls, sails and the cup. It doesn't cover a call that panics. The proofs about sails and lanes rest on checks of the tables of directions and patches, which run when the program is built.
 
 ## What's only tested
-- Printing and comparing numbers. The arithmetic is also tested against a plain version, and slow/roots.sh checks the root of every number.
-- The same putt follows the same path. The compiler checks that a step can't read a clock or anything else outside, and tests compare a hash of every step of thousands of putts with a recorded one.
-- The survey gives the same paths, counts and fingerprint as playing each putt alone, in whatever order its threads finish. As it runs, it also checks each stretch's starting point against the hash so far.
-- The ball doesn't jump a wall or pass through a sail, every putt ends, and the rest of the demo's physics and drawing.
+- The arithmetic is also tested against a plain version, and slow/roots.sh checks the root of every number.
+- A player's putts end by themselves, bounce off the sails and stay under the top speed. slow/rounds.sh plays two million random rounds, in which no ball is stuck or held back.
+- The same putt follows the same path. The compiler checks that a step can't read a clock or anything else outside, and tests compare a hash of every step of thousands of putts with a recorded one. Those include putts with each of the 360 timings.
+- The survey's choice of putts, its totals and its fingerprint are the same as from playing each putt alone, in whatever order its threads finish. As it runs, it also checks each stretch's starting point against the hash so far.
+- Speed. test/speed.sh times `add`, `sub`, `mul`, `div`, `sqrt`, `hypot` and `Ball.step` against a little plain arithmetic on the same machine, and fails if one takes two to three times as long as it does today, or the lanes three and a half. It also wants three million calls of `Ball.step` a second. test/demo.sh gives each whole survey 2 seconds of processor time.
+- The rest of the demo's physics, its command line and its drawing. Putting a stuck ball back on the tee has no test, since no known putt gets there.
