@@ -99,7 +99,7 @@ The arithmetic is tuned for results that seldom saturate, and is slower where ma
 **The demo's ball,** which counts as a point, from any start, including one that `Ball.in_motion` makes:
 - Its speed is at most 36 tiles a second on each axis, even after a sail has batted it. That's because each step holds it to that limit.
 - It's never on a wall of the plan in demo/course.stet, and no step passes over one. A step goes across and then up or down, so a straight line between its ends can clip a corner.
-- It can't get past a sail without touching it. Once it touches, a bounce should turn it away, but that isn't proved. Instead the rule is checked on every step, and a ball that would meet a sail's center line stays where it was, and is stuck. That check is proved to miss no step that has an end under the sails, and doesn't stay between the same two.
+- It can't get past a sail without touching it. Once it touches, a bounce should turn it away, but that isn't proved. Instead the rule is checked on every step, and a ball that would meet a sail's center line stays where it was, and is stuck. Any other step that has an end under the sails is proved to start and end between the same two.
 - Every putt ends within 7,680 steps, which is a minute. That too is checked on every step, and doesn't follow from friction.
 - A ball only gets stuck after that minute, or while it touches a sail. A step of a rolling ball never panics or allocates.
 
