@@ -109,6 +109,14 @@ test "a ball that's let go deep in a sail's way is stuck, and isn't passed over"
   expect ball.state == :stuck and ball.position == start
 }
 
+test "a ball can't cut through the tip of a sail" {
+  // The step would start and end just beyond the tip, and be under the sails in between.
+  start = windmill.hub.add(plane.vector(180_200, -2950))
+  var ball = Ball.in_motion(start, Vec { x: fixed.zero, y: fixed.from_int(20) }, 0)
+  ball.step()
+  expect ball.state == :stuck and ball.position == start
+}
+
 test "a ball that's let go on any other tile stops or drops by itself" {
   row = each(0..course.height)
   for column in 0..course.width {
