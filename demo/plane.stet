@@ -59,6 +59,13 @@ pub spec fn Vec.is_near(self, other: Vec, limit: Int) -> Bool {
   -limit <= @x.raw - other.x.raw <= limit and -limit <= @y.raw - other.y.raw <= limit
 }
 
+// Whether a point is in the rectangle that has these two corners. That holds the straight way from
+// one to the other, and the way across and then up or down.
+pub spec fn Vec.is_between(self, from: Vec, to: Vec) -> Bool {
+  min(from.x.raw, to.x.raw) <= @x.raw <= max(from.x.raw, to.x.raw)
+    and min(from.y.raw, to.y.raw) <= @y.raw <= max(from.y.raw, to.y.raw)
+}
+
 // A quarter turn counterclockwise.
 pub fn Vec.turned_left(self) -> Vec { Vec { x: @y, y: @x.neg() } }
 

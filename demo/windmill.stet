@@ -57,16 +57,20 @@ spec fn touches_sail(along: Vec, offset: Vec) -> Bool {
   offset.sub(nearest_point(along, offset)).length() < contact
 }
 
-// A step from where the sails are at this angle passes through none of them: if either end of it is
-// under the sails, both ends are between the same two.
+// A step from where the sails are at this angle passes through none of them: if any of it is under
+// the sails, both ends are between the same two.
 pub spec fn passes_no_sail(angle: Degrees, from: Vec, to: Vec) -> Bool {
-  if is_under_sails(from) or is_under_sails(to) {
+  if goes_under_sails(from, to) {
     any number in 0..4 {
       is_after_sail(angle, number, from) and is_after_sail((angle + 1) % 360, number, to)
     }
   } else {
     true
   }
+}
+
+spec fn goes_under_sails(from: Vec, to: Vec) -> Bool {
+  any point: Vec { point.is_between(from, to) and is_under_sails(point) }
 }
 
 spec fn is_under_sails(point: Vec) -> Bool {
