@@ -94,11 +94,37 @@ spec fn ahead_of(along: Vec, point: Vec) -> Int {
 pub inline fn is_crossed(angle: Degrees, from: Vec, to: Vec) -> Bool {
   claim result == not passes_no_sail(angle, from, to)
 
-  if not (covers(from) or covers(to)) { return false }
+  if not covers(nearest_to_hub(from, to)) { return false }
   proof sails_are_square(angle)
   proof sails_are_square((angle + 1) % 360)
   before = sides(angle, from)
   before.0 == 0 or before.1 == 0 or before != sides((angle + 1) % 360, to)
+}
+
+// The point of a step that's deepest under the sails, if any is.
+inline fn nearest_to_hub(from: Vec, to: Vec) -> Vec {
+  claim result.is_between(from, to)
+  claim is_under_sails(result) == goes_under_sails(from, to)
+
+  point = Vec {
+    x: min(max(hub.x, min(from.x, to.x)), max(from.x, to.x)),
+    y: min(max(hub.y, min(from.y, to.y)), max(from.y, to.y)),
+  }
+
+  prove every other: Vec {
+    if other.is_between(from, to) and is_under_sails(other) { is_under_sails(point) }
+  } by {
+    products.squares_keep_order(
+      point.x.raw - hub.x.raw,
+      max(other.x.raw - hub.x.raw, hub.x.raw - other.x.raw),
+    )
+    products.squares_keep_order(
+      point.y.raw - hub.y.raw,
+      max(other.y.raw - hub.y.raw, hub.y.raw - other.y.raw),
+    )
+  }
+
+  point
 }
 
 inline fn covers(point: Vec) -> Bool {
@@ -160,13 +186,15 @@ pub proof fn no_sail_is_jumped(angle: Degrees, from: Vec, to: Vec) {
 
   claim touches((angle + 1) % 360, from) or passes_no_sail(angle, from, to)
 
-  if not (is_under_sails(from) or is_under_sails(to)) { return }
+  spec deepest = nearest_to_hub(from, to)
+  if not is_under_sails(deepest) { return }
   (before, after) = (sail(angle, 0), sail((angle + 1) % 360, 0))
-  under_is_near(from, after)
-  under_is_near(to, after)
+  under_is_near(deepest, after)
   close_is_touching((angle + 1) % 360, from)
   plane.a_degree_is_small(angle)
   turn_is_short(before, after, from.sub(hub))
   travel_is_short(after, from.sub(hub), to.sub(hub))
+  travel_is_short(after, from.sub(hub), deepest.sub(hub))
+  part_way_is_short(after, from.sub(hub), to.sub(hub), deepest.sub(hub))
   same_sides_pass_no_sail(angle, from, to)
 }

@@ -150,6 +150,34 @@ proof fn travel_is_short(along: Vec, from: Vec, to: Vec) {
   products.squares_keep_order(aside, short * 65536)
 }
 
+// If a step goes more than `short` in one of the two, no part of it does in the other.
+proof fn part_way_is_short(along: Vec, from: Vec, to: Vec, part_way: Vec) {
+  require along.is_unit(), to.is_near(from, 36 * 65536 / 128), part_way.is_between(from, to)
+
+  claim is_within(to.left_of(along) - from.left_of(along), short * 65536)
+    or is_within(part_way.along(along) - from.along(along), short * 65536)
+  claim is_within(to.along(along) - from.along(along), short * 65536)
+    or is_within(part_way.left_of(along) - from.left_of(along), short * 65536)
+
+  (travel, begun) = (to.sub(from), part_way.sub(from))
+  prove travel.along(along) == to.along(along) - from.along(along)
+  prove travel.left_of(along) == to.left_of(along) - from.left_of(along)
+  prove begun.along(along) == part_way.along(along) - from.along(along)
+  prove begun.left_of(along) == part_way.left_of(along) - from.left_of(along)
+  one_sum_cancels(along, travel, begun)
+}
+
+// Each of these is a sum of two short products, and in one of each pair their signs differ.
+proof fn one_sum_cancels(along: Vec, travel: Vec, begun: Vec) {
+  require along.is_near(plane.still, 65536), travel.is_near(plane.still, 36 * 65536 / 128)
+  require begun.is_between(plane.still, travel)
+
+  claim is_within(travel.left_of(along), short * 65536)
+    or is_within(begun.along(along), short * 65536)
+  claim is_within(travel.along(along), short * 65536)
+    or is_within(begun.left_of(along), short * 65536)
+}
+
 proof fn turn_is_short(before: Vec, after: Vec, offset: Vec) {
   require after.is_near(before, 1200), offset.is_near(plane.still, reach.raw)
 
