@@ -79,9 +79,6 @@ pub proof fn rounded_by_spare_bits(numerator: Int, denominator: Int, fine: Int, 
   claim rounded(numerator, denominator, rounding) == rounded(marked, 65536, rounding)
 
   spec below = marked.floor_div(65536)
-  spec spare = fine - below * 32768
-  prove if spare <= 16383 { spare * denominator <= 16383 * denominator }
-  prove if spare >= 16385 { spare * denominator >= 16385 * denominator }
   prove below * denominator <= numerator < below * denominator + denominator
 }
 

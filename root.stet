@@ -16,6 +16,8 @@ pub inline fn of_scaled(number: u32, rounding: Round) -> Int {
 
   // Each two places that the square moves give its root a spare bit, and two_digits adds one more.
   spare_bits = shift / 2 + 1
+
+  // So the root that's found is the one that's wanted, moved up by that many bits.
   prove aligned * (1 << 18) == number * 65536 * (1 << spare_bits) * (1 << spare_bits) by {
     cases shift
   }
@@ -37,7 +39,6 @@ pub inline fn of(square: Int, rounding: Round) -> Int {
   // The same goes here, with three_digits.
   spare_bits = shift / 2 + 1
   prove 4 * aligned == square * (1 << spare_bits) * (1 << spare_bits) by { cases shift }
-  prove aligned == 0 or aligned >= 1 << 62 by bits
   settle(square, three_digits(aligned), spare_bits, rounding)
 }
 

@@ -47,7 +47,6 @@ pub proof fn second_digit(
 
   spec start = line(root, reciprocal, 0)
   spec here = line(root, reciprocal, square)
-  prove line(root, reciprocal, low) == start + reciprocal * low
   prove line(root, reciprocal, low) <= here <= line(root, reciprocal, high)
   between_ends(start - (1 << 23), reciprocal, low, high, square)
   squares((digits - 1) * (1 << 23), here - (1 << 23))
@@ -95,9 +94,6 @@ pub proof fn third_digit(root: Int, reciprocal: Int, square: Int, remainder: Int
 
   claim is_near_root(root * 256 + digit, 4 * square)
 
-  prove (1 << 24) - 2 <= root <= (1 << 25) + 1
-  prove -2 * root <= remainder <= 4 * root + (1 << 19)
-
   spec error = root * reciprocal - (1 << 40)
   bounded(remainder, 4 * root + (1 << 19), error, 1 << 30)
   times(digit * (1 << 33), remainder * reciprocal, root)
@@ -105,6 +101,8 @@ pub proof fn third_digit(root: Int, reciprocal: Int, square: Int, remainder: Int
 
   // What the digit adds to the root's square is the remainder, give or take two units of the root.
   prove 512 * root * digit <= 65536 * remainder + 260 * root
+
+  // This side has more room, since the digit is rounded down.
   prove 512 * root * digit >= 65536 * remainder - 772 * root
 }
 

@@ -133,10 +133,6 @@ pub fn Volley.play(edit self, lie: Ball, take putts: List<Putt>) {
     }
   }
 
-  prove every k in 0..starts.size {
-    is_whole_putt(starts[k], @path_of(k), @steps(k), @is_holed[k])
-  }
-
   @putts = putts
 }
 
@@ -185,7 +181,6 @@ fn Volley.review_step(
 
   claim @track(lane).is_right(start) and @only_changed(old self, lane)
 
-  proof unfold @track(lane).awaits_review(start, is_doubtful)
   frames = @groups[lane / group_size].frames
   (before, member) = (frames.size - 2, lane % group_size)
   from = frames[before].position(member)

@@ -132,8 +132,6 @@ inline fn covers(point: Vec) -> Bool {
 
   (dx, dy, radius) =
     (Int(point.x.raw) - hub.x.raw, Int(point.y.raw) - hub.y.raw, Int(sail_length.raw))
-  proof products.squares_keep_order(dx, radius)
-  proof products.squares_keep_order(dy, radius)
   -radius <= dx <= radius and -radius <= dy <= radius and dx * dx + dy * dy <= radius * radius
 }
 

@@ -42,7 +42,6 @@ proof fn sixteenths_will_do(x: Int, y: Int, earlier: Int, least: i32, root: Int)
   (cut_x, cut_y) = (x / 16 * 16, y / 16 * 16)
   if least == max((earlier - ball.slope_pull.raw - 4 * leeway).floor_div(16), 0) {
     products.nudge(x, y, low, high, cut_x - x, cut_y - y, 22)
-    products.widen(cut_x, cut_y, max(low - 22, 0), high + 22, least * 16, (least + 1024) * 16)
   }
 
   if is_length_in(x / 16, y / 16, root, root + 1) {
