@@ -1,8 +1,9 @@
 # Notes
 
 ## Open questions
-- SPEC.md wants the square root found digit by digit, and doesn't give a base. The package takes that to allow digits of about 12 bits, with the first from a table. One bit at a time gives the same answers, and makes the timed game nearly three times slower.
+- SPEC.md wants the square root found digit by digit, and doesn't give a base. The package takes that to allow digits of about 12 bits, with the first from a table. One bit at a time gives the same answers, and makes the timed game nearly three times slower, though the ball would still take about 9 million steps a second. Does the table's method count as digit by digit?
 - Slopes and sails add speed, so rule 6 isn't proved from the physics alone. It's enforced by a top speed and by calling off a stuck ball, as below. SPEC.md asks for neither, and no known putt meets them. Is going back to the tee the right outcome for a stuck ball?
+- Rule 6 takes the ball to be a point that goes across and then up or down in each step. A straight line between two of its positions can clip a wall's corner, as README.md says. Should that be a bounce? It would change the recorded paths.
 
 SPEC.md leaves its other choices to the builder, and README.md gives them.
 
@@ -20,7 +21,7 @@ SPEC.md leaves its other choices to the builder, and README.md gives them.
 - Each putt sets the sails' angle, which is 0 if it's left out. The survey only tries that angle.
 - The ball can't stop on a slope or under the sails, and it skips the cup at 8 tiles a second or more.
 - The ball's speed is limited to 36 tiles a second on each axis.
-- A ball that's still rolling after a minute, or whose next step would meet a sail's center line, is stuck. That ends the putt, and the ball goes back to the tee. The survey counts it as a miss.
+- A ball that's still rolling after a minute, or whose next step would go under the sails and meet a sail's center line, even just beyond its tip, is stuck. That ends the putt, and the ball goes back to the tee. The survey counts it as a miss.
 - The survey uses every core, unless STET_CORES limits it. Its answer is the same on any number.
 - Putts after the one that drops are listed as not needed, and there's then no survey.
 - A putt that's malformed or out of range is refused before any is played, with exit code 2.

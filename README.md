@@ -93,13 +93,13 @@ The arithmetic is tuned for results that seldom saturate, and is slower where ma
 **The package,** for all inputs and every rounding mode:
 - Each call in the table above gives the exact answer, rounded and clamped as described, with the outcomes given for a zero divisor and a negative root. exact.stet defines those answers. For the roots, that rests on a check of each entry in their table, which runs when the program is built.
 - Without using those definitions, proved.stet shows that sums don't wrap, that no product, quotient or root has the wrong sign, and that a product or a quotient that hasn't saturated is less than a step from the truth, or at most half a step when it's rounded to the nearest. Neither saturates unless its true size is within two steps of 32768, or more.
-- None of those calls panics or loops forever. The compiler checks that they don't allocate, except in a JavaScript build.
+- None of those calls panics or loops forever. The compiler checks that they don't allocate in this package's own build, which doesn't cover JavaScript. To have that checked in your game, put `claim never allocates` on a function that calls them.
 - The five constants have their stated values, numbers compare by their values, and a number prints as its exact value, with no zeros at the end of a fraction.
 
 **The demo's ball,** which counts as a point, from any start, including one that `Ball.in_motion` makes:
 - Its speed is at most 36 tiles a second on each axis, even after a sail has batted it. That's because each step holds it to that limit.
-- It's never on a wall of the plan in demo/course.stet, and no step passes over one. A step goes across and then up or down, so a straight line between its ends can clip a corner.
-- It can't get past a sail without touching it. Once it touches, a bounce should turn it away, but that isn't proved. Instead the rule is checked on every step, and a ball that would meet a sail's center line stays where it was, and is stuck. Any other step that has an end under the sails is proved to start and end between the same two.
+- It's never on a wall of the plan in demo/course.stet, and no step passes over one. A step goes across and then up or down, so a straight line between its ends can clip a corner, by 0.07 of a tile in the worst putt that's known.
+- It can't get past a sail without touching it. Once it touches, a bounce should turn it away, but that isn't proved. Instead the rule is checked on every step, and a ball that would meet a sail's center line stays where it was, and is stuck. Any other step that goes under the sails, even in passing, is proved to start and end between the same two.
 - Every putt ends within 7,680 steps, which is a minute. That too is checked on every step, and doesn't follow from friction.
 - A ball only gets stuck after that minute, or while it touches a sail. A step of a rolling ball never panics or allocates.
 

@@ -54,7 +54,7 @@ pub Putt is Shown, FromText {
   }
 }
 
-// A putt is called off after a minute. The longest that are known take 22 seconds, but slopes and
+// A putt is called off after a minute. The longest that are known take 23 seconds, but slopes and
 // sails keep adding speed, so friction alone is no promise that every putt ends.
 pub const most_steps = 60 * steps_per_second
 
