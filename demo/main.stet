@@ -20,15 +20,18 @@ Golf is cli.Cli { putts as "PUTT" }
 const steps_per_frame = 4
 const frame_time = 1s * steps_per_frame / ball.steps_per_second
 
-fn main() -> u8 {
+fn main() -> u8 { run(Ball.strike) }
+
+// No known putt gets stuck, so the tests pass a `strike` of their own that arranges it.
+fn run(strike: fn(edit Ball, Putt)) -> u8 {
   golf = cli.read<Golf>("golf") catch e { return cli.report(e) }
-  lie = play(golf.putts, golf.watch) else return 1
+  lie = play(golf.putts, golf.watch, strike) else return 1
   if golf.survey and lie.state is :stopped { Console.print("{survey.of(lie, spacing: 1)}") }
   0
 }
 
 // Returns the ball after the last putt, or none if the game was interrupted.
-fn play(putts: [Putt], is_watched: Bool) -> Ball? {
+fn play(putts: [Putt], is_watched: Bool, strike: fn(edit Ball, Putt)) -> Ball? {
   var ball = Ball.on_tee(), trail = Trail(), card = List<Text>(), rewind = ""
   for index, putt in putts {
     if ball.state is :holed {
@@ -36,7 +39,7 @@ fn play(putts: [Putt], is_watched: Bool) -> Ball? {
       continue
     }
 
-    ball.strike(putt)
+    strike(edit ball, putt)
     trail = Trail()
     while ball.state is :rolling {
       ball.step()

@@ -49,10 +49,36 @@ test "a bad putt is refused before any is played" with scenarios {
   })
 }
 
-test "a putt that's called off says so" {
-  var ball = Ball.in_motion(windmill.hub, plane.still, 0)
-  ball.roll_out()
-  expect outcome(ball) == "gets stuck, and goes back to the tee"
+test "a putt reads back as it's written" (putt: Putt) { expect Putt.read("{putt}") == putt }
+
+// In the rigged game, the minute calls off the first of these putts, and a sail the second.
+const late: Putt = Putt { aim: 45, power: 50, sails: 15 }
+const blocked: Putt = Putt { aim: 135, power: 50, sails: 30 }
+
+// This only sets the ball rolling. It's the real `Ball.step` that calls the putt off.
+fn rigged_strike(edit ball: Ball, putt: Putt) {
+  ball.strike(putt)
+  if putt == late {
+    ball = Ball.in_motion(ball.position, ball.velocity, ball.sails, steps: 7680 - 100)
+  } else if putt == blocked {
+    ball = Ball.in_motion(windmill.hub, plane.still, ball.sails, steps: 41)
+  }
 }
 
-test "a putt reads back as it's written" (putt: Putt) { expect Putt.read("{putt}") == putt }
+fn with_rigged_game(scene: fn()) {
+  scenarios.run(() => run(rigged_strike), autostart: false, scene)
+}
+
+test "a putt that's called off says so, and the round goes on" with scenarios {
+  (stuck, steps) = each((late, 7680), (blocked, 42))
+  with_rigged_game(() => {
+    played = run_command("{stuck} 351,68 0,50")
+    expect played.exit_code == 0
+    expect played.stdout.ends_with("""
+      Putt 1 ({stuck}) gets stuck, and goes back to the tee after {steps} steps.
+      Putt 2 (351,68,0) drops into the cup after 1140 steps.
+      Putt 3 (0,50,0) isn't needed.
+
+      """)
+  })
+}
