@@ -55,7 +55,7 @@ The rounding is Stet's own `Round`:
 
 A putt is an aim in degrees (0 is to the right and 90 is up), a power from 1 to 100, and optionally the angle of the sails as you strike. The arrows point downhill.
 
-A putt is called off if the ball is still rolling after a minute, or is about to pass through a sail. The ball is then *stuck*, and goes back to the tee. No putt is known to do either.
+A putt is called off if the ball is still rolling after a minute, or is about to pass through a sail. The ball is then *stuck*, and goes back to where that putt was struck from. The putt still counts. No putt is known to get stuck.
 
 ```text
 ████████████████████████████████████████████████████████████████████████
@@ -111,4 +111,4 @@ The arithmetic is tuned for results that seldom saturate, and is slower where ma
 - The same putt follows the same path. The compiler checks that a step can't read a clock or anything else outside, and tests compare a hash of every step of thousands of putts with a recorded one. Those include putts with each of the 360 timings.
 - The survey's choice of putts, its totals and its fingerprint are the same as from playing each putt alone, in whatever order its threads finish. As it runs, it also checks each stretch's starting point against the hash so far.
 - Speed. test/speed.sh times `add`, `sub`, `mul`, `div`, `sqrt`, `hypot` and `Ball.step` against a little plain arithmetic on the same machine, and fails if one takes two to three times as long as it does today, or the lanes three and a half. It also wants three million calls of `Ball.step` a second. test/demo.sh gives each whole survey 2 seconds of processor time.
-- The rest of the demo's physics, its command line and its drawing. Putting a stuck ball back on the tee has no test, since no known putt gets there.
+- The rest of the demo's physics, its command line and its drawing. Since no known putt gets stuck, demo/main.tests runs the real game with a rigged strike, and checks the card, the picture and the survey after the minute or a sail has called a putt off.

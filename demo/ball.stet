@@ -93,6 +93,13 @@ pub fn Ball.strike(edit self, putt: Putt) {
   @state = :rolling
 }
 
+// Puts a stuck ball at rest where it lay before its putt. The sails stay as they are.
+pub fn Ball.put_back(edit self, lie: Ball) {
+  require @state is :stuck
+
+  self = Ball { position: lie.position, sails: @sails }
+}
+
 // Moves the ball on by one step. It uses no port, so only the ball itself decides what happens.
 // motion.stet has its own version of a step that meets nothing, which is proved to match this one.
 pub fn Ball.step(edit self) uses nothing {

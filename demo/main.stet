@@ -39,6 +39,7 @@ fn play(putts: [Putt], is_watched: Bool, strike: fn(edit Ball, Putt)) -> Ball? {
       continue
     }
 
+    lie = ball
     strike(edit ball, putt)
     trail = Trail()
     while ball.state is :rolling {
@@ -53,8 +54,8 @@ fn play(putts: [Putt], is_watched: Bool, strike: fn(edit Ball, Putt)) -> Ball? {
       }
     }
 
-    card.push("Putt {index + 1} ({putt}) {outcome(ball)} after {ball.steps} steps.")
-    if ball.state is :stuck { ball = Ball.on_tee() }
+    card.push("Putt {index + 1} ({putt}) {outcome(ball, lie)}.")
+    if ball.state is :stuck { ball.put_back(lie) }
   }
 
   Console.print(rewind + screen.draw(ball, trail))
@@ -62,8 +63,11 @@ fn play(putts: [Putt], is_watched: Bool, strike: fn(edit Ball, Putt)) -> Ball? {
   ball
 }
 
-fn outcome(ball: Ball) -> Text {
-  if ball.state is :holed { return "drops into the cup" }
-  if ball.state is :stuck { return "gets stuck, and goes back to the tee" }
-  "stops at ({ball.position.x}, {ball.position.y})"
+fn outcome(ball: Ball, lie: Ball) -> Text {
+  when = "after {ball.steps} steps"
+  if ball.state is :holed { return "drops into the cup {when}" }
+  if ball.state is :stuck { return "gets stuck {when}, and goes back to {spot_of(lie)}" }
+  "stops at {spot_of(ball)} {when}"
 }
+
+fn spot_of(ball: Ball) -> Text { "({ball.position.x}, {ball.position.y})" }

@@ -51,15 +51,19 @@ test "a bad putt is refused before any is played" with scenarios {
 
 test "a putt reads back as it's written" (putt: Putt) { expect Putt.read("{putt}") == putt }
 
-// In the rigged game, the minute calls off the first of these putts, and a sail the second.
+// In the rigged game, the minute calls off the first two of these putts, and a sail the third.
 const late: Putt = Putt { aim: 45, power: 50, sails: 15 }
+const also_late: Putt = Putt { aim: 180, power: 50 }
 const blocked: Putt = Putt { aim: 135, power: 50, sails: 30 }
+
+// What's left of a late putt's minute as it's struck.
+const late_steps = 120
 
 // This only sets the ball rolling. It's the real `Ball.step` that calls the putt off.
 fn rigged_strike(edit ball: Ball, putt: Putt) {
   ball.strike(putt)
-  if putt == late {
-    ball = Ball.in_motion(ball.position, ball.velocity, ball.sails, steps: 7680 - 100)
+  if putt == late or putt == also_late {
+    ball = Ball.in_motion(ball.position, ball.velocity, ball.sails, steps: 7680 - late_steps)
   } else if putt == blocked {
     ball = Ball.in_motion(windmill.hub, plane.still, ball.sails, steps: 41)
   }
@@ -69,15 +73,66 @@ fn with_rigged_game(scene: fn()) {
   scenarios.run(() => run(rigged_strike), autostart: false, scene)
 }
 
-test "a putt that's called off says so, and the round goes on" with scenarios {
+test "a first putt that's stuck goes back to the tee, and the round goes on" with scenarios {
   (stuck, steps) = each((late, 7680), (blocked, 42))
   with_rigged_game(() => {
     played = run_command("{stuck} 351,68 0,50")
     expect played.exit_code == 0
     expect played.stdout.ends_with("""
-      Putt 1 ({stuck}) gets stuck, and goes back to the tee after {steps} steps.
+      Putt 1 ({stuck}) gets stuck after {steps} steps, and goes back to (3.5, 13.5).
       Putt 2 (351,68,0) drops into the cup after 1140 steps.
       Putt 3 (0,50,0) isn't needed.
+
+      """)
+  })
+}
+
+test "the putt after a stuck one is struck from the same spot" with scenarios {
+  (stuck, steps) = each((late, 7680), (blocked, 42))
+  watch = each("", "--watch")
+  with_rigged_game(() => {
+    expect run_command("0,60 {stuck} 30,45 {watch}").stdout.ends_with("""
+      Putt 1 (0,60,0) stops at (23.384368896484375, 13.5) after 757 steps.
+      Putt 2 ({stuck}) gets stuck after {steps} steps, and goes back to (23.384368896484375, 13.5).
+      Putt 3 (30,45,0) stops at (23.74749755859375, 2.803497314453125) after 554 steps.
+
+      """)
+  })
+}
+
+test "the picture has the last stuck putt's trail and sails, and the ball put back" with scenarios {
+  (stuck, steps, sails) = each((late, 7680, 15 + late_steps), (blocked, 42, 31))
+  var lie = Ball.on_tee()
+  lie.strike(Putt { aim: 0, power: 60 })
+  lie.roll_out()
+
+  var rolled = copy lie, trail = Trail()
+  rigged_strike(edit rolled, stuck)
+  while rolled.state is :rolling {
+    rolled.step()
+    trail.mark(rolled.position)
+  }
+
+  picture = screen.draw(Ball.in_motion(lie.position, plane.still, sails), trail)
+  with_rigged_game(() => {
+    printed = run_command("0,60 {also_late} {stuck}").stdout
+    expect printed == """
+      {picture}
+      Putt 1 (0,60,0) stops at (23.384368896484375, 13.5) after 757 steps.
+      Putt 2 (180,50,0) gets stuck after 7680 steps, and goes back to (23.384368896484375, 13.5).
+      Putt 3 ({stuck}) gets stuck after {steps} steps, and goes back to (23.384368896484375, 13.5).
+
+      """
+    expect printed.char_list().find('●') == run_command("0,60").stdout.char_list().find('●')
+  })
+}
+
+test "the survey after a stuck putt starts from the same spot" with scenarios {
+  set_time_limit(120s)
+  with_rigged_game(() => {
+    expect run_command("0,60 {late} --survey").stdout.ends_with("""
+      From here, 175 of 36000 putts drop. Try 19,52,0.
+      They took 16591787 steps, with the fingerprint dc8508a837490d04.
 
       """)
   })
