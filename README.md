@@ -103,6 +103,8 @@ The arithmetic is tuned for results that seldom saturate, and is slower where ma
 - Every putt ends within 7,680 steps, which is a minute. That too is checked on every step, and doesn't follow from friction.
 - A ball only gets stuck after that minute, or while it touches a sail. A step of a rolling ball never panics or allocates.
 
+**A round,** of any putts, leaves the ball exactly where it would be if each stuck putt were left out, and either stopped or holed. A ball that's been put back is at rest, and any putt sets it off just as it would have before the stuck one. That doesn't cover what's printed, or a round that panics or is interrupted while it's watched.
+
 **The survey's lanes** (`Volley.play`) always finish, and give each putt exactly the positions, velocities, number of steps and outcome that a `Ball` would, from any lie and with any timing. That covers their wrapping arithmetic, their estimates of speed, and their rough tests for walls, sails and the cup. It doesn't cover a call that panics. The proofs about sails and lanes rest on checks of the tables of directions and patches, which run when the program is built.
 
 ## What's only tested

@@ -97,6 +97,14 @@ pub fn Ball.strike(edit self, putt: Putt) {
 pub fn Ball.put_back(edit self, lie: Ball) {
   require @state is :stuck
 
+  claim @position == lie.position and @velocity == plane.still and @state is :stopped
+  claim @sails == old @sails
+
+  // Nothing of the stuck putt is left to affect the next one.
+  claim if lie.state is :stopped {
+    every putt: Putt { @struck(putt) == lie.struck(putt) }
+  }
+
   self = Ball { position: lie.position, sails: @sails }
 }
 

@@ -32,8 +32,12 @@ fn run(strike: fn(edit Ball, Putt)) -> u8 {
 
 // Returns the ball after the last putt, or none if the game was interrupted.
 fn play(putts: [Putt], is_watched: Bool, strike: fn(edit Ball, Putt)) -> Ball? {
+  claim if result is some(last) { is_same_lie(last, lie_after(putts)) } else { is_watched }
+
   var ball = Ball.on_tee(), trail = Trail(), card = List<Text>(), rewind = ""
   for index, putt in putts {
+    invariant is_same_lie(ball, lie_after(putts[..index]))
+
     if ball.state is :holed {
       card.push("Putt {index + 1} ({putt}) isn't needed.")
       continue
@@ -43,6 +47,8 @@ fn play(putts: [Putt], is_watched: Bool, strike: fn(edit Ball, Putt)) -> Ball? {
     strike(edit ball, putt)
     trail = Trail()
     while ball.state is :rolling {
+      invariant ball.steps <= 7680 and ball == lie.struck(putt).after(ball.steps)
+
       ball.step()
       trail.mark(ball.position)
       if is_watched and ball.steps % steps_per_frame == 0 {
@@ -54,6 +60,7 @@ fn play(putts: [Putt], is_watched: Bool, strike: fn(edit Ball, Putt)) -> Ball? {
       }
     }
 
+    proof an_ended_putt_stays(lie.struck(putt), ball.steps, 7680)
     card.push("Putt {index + 1} ({putt}) {outcome(ball, lie)}.")
     if ball.state is :stuck { ball.put_back(lie) }
   }
@@ -71,3 +78,25 @@ fn outcome(ball: Ball, lie: Ball) -> Text {
 }
 
 fn spot_of(ball: Ball) -> Text { "({ball.position.x}, {ball.position.y})" }
+
+// The ball after a round in which each stuck putt is simply left out.
+spec fn lie_after(putts: [Putt]) -> Ball {
+  putt = putts.last() else return Ball.on_tee()
+  lie = lie_after(putts[..putts.size - 1])
+  if lie.state is :holed { return lie }
+  end = lie.struck(putt).after(ball.most_steps)
+  if end.state is :stuck { lie } else { end }
+}
+
+// The sails and the count of steps may differ, since each strike sets those afresh.
+spec fn is_same_lie(a: Ball, b: Ball) -> Bool {
+  a.state is :stopped | :holed and a.state == b.state and a.position == b.position
+}
+
+proof fn an_ended_putt_stays(start: Ball, count: Int, later: Int) {
+  require 0 <= count <= later, start.after(count).state != :rolling
+
+  claim start.after(later) == start.after(count)
+
+  if later > count { an_ended_putt_stays(start, count, later - 1) }
+}

@@ -137,3 +137,23 @@ test "the survey after a stuck putt starts from the same spot" with scenarios {
       """)
   })
 }
+
+// What the card says of each putt, without its number.
+fn card_of(putts: [Putt]) -> List<Text> {
+  printed = run_command(putts.map(putt => "{putt}").join(" ")).stdout
+  lines = printed.lines()
+  lines[course.height..].map(line => Text(line[line.find_or_end('(')..]))
+}
+
+type Putts = List<Putt> where it.size <= 3
+
+test "a stuck putt changes no other line of the card" (first: Putts, rest: Putts) with scenarios {
+  with_rigged_game(() => {
+    expected = card_of(first + rest)
+    for stuck in [late, blocked] {
+      var card = card_of(first + [stuck] + rest)
+      card.remove(first.size)
+      expect card == expected
+    }
+  })
+}
