@@ -129,8 +129,9 @@ test "the picture has the last stuck putt's trail and sails, and the ball put ba
 
 test "the survey after a stuck putt starts from the same spot" with scenarios {
   set_time_limit(120s)
+  stuck = each(late, blocked)
   with_rigged_game(() => {
-    expect run_command("0,60 {late} --survey").stdout.ends_with("""
+    expect run_command("0,60 {stuck} --survey").stdout.ends_with("""
       From here, 175 of 36000 putts drop. Try 19,52,0.
       They took 16591787 steps, with the fingerprint dc8508a837490d04.
 
