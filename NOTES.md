@@ -12,6 +12,10 @@ There are none. README.md gives the choices that SPEC.md leaves to the builder.
 6. The ball never goes through a wall or a sail, and every putt comes to an end. The ball is a point that goes across and then up or down in each step, and this rule is about that path. So clipping a wall's corner, on a straight line between two positions, isn't a bounce.
 7. A few million steps of the ball take about a second.
 8. A stuck putt costs me that one stroke and nothing else. The rest of my round goes exactly as if I hadn't played it.
+9. Every sine, cosine, part of a vector and angle is the exact one, rounded once in the way that I asked and then clamped, however close it lies to where the rounding turns.
+10. I hit what I aim at. If I take the length and the angle of a vector that's at most 100 long, and make a vector from them, all rounded to the nearest, I'm back within one step on each axis.
+11. A whole turn more or less never changes a sine, a cosine or a vector.
+12. The calls on angles use no floats and never allocate, and their tables take 32 KB at most in all. On ordinary inputs, ten million of any one take about a second or less.
 
 ## Other rules, all of the demo
 - The ball takes 128 steps a second, and the sails turn counterclockwise by one degree a step.
