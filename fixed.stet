@@ -7,6 +7,7 @@
 
 pub module
 
+import ./circle
 import ./exact
 import ./root
 
@@ -132,6 +133,25 @@ pub inline fn hypot(x: Fixed, y: Fixed, rounding: Round) -> Fixed {
 
   saturate(root.of(Int(square), rounding))
 }
+
+// An angle is in degrees, and any number is a valid one.
+pub fn Fixed.sin(self, rounding: Round) -> Fixed { scaled(one, point_toward(self).y, rounding) }
+
+pub fn Fixed.cos(self, rounding: Round) -> Fixed { scaled(one, point_toward(self).x, rounding) }
+
+inline fn point_toward(angle: Fixed) -> circle.Point {
+  circle.point_at((2 * Int(angle.raw)).floor_mod(circle.turn))
+}
+
+inline fn scaled(length: Fixed, coordinate: circle.Coordinate, rounding: Round) -> Fixed {
+  product = coordinate * length.raw
+
+  // This keeps 15 bits below the last place, and a 16th that says whether any others were set.
+  is_inexact = product & ((1 << dropped_bits) - 1) != 0
+  saturate(drop_fraction(2 * Int(product >> dropped_bits) + Int(is_inexact), rounding))
+}
+
+const dropped_bits = circle.places - spare_bits
 
 // Rounds to a whole number. That can be 32768, which an Int holds and a Fixed doesn't.
 pub inline fn Fixed.to_int(self, rounding: Round) -> Int {

@@ -213,3 +213,33 @@ test "random values get the plain version's answers" (seed: u32) {
     expect_plain_answers(random_raw(edit rng), random_raw(edit rng))
   }
 }
+
+test "a sine or a cosine that a number can hold is the same in every mode" {
+  mode = each(Round.all)
+  for degrees in [30, 390, -330] { expect from_int(degrees).sin(mode) == of_raw(32_768) }
+  expect from_int(180).sin(mode) == zero and from_int(180).cos(mode) == one.neg()
+  expect from_int(-60).cos(mode) == of_raw(32_768)
+}
+
+fn sines(raw: i32) -> List<i32> { in_each_mode(mode => of_raw(raw).sin(mode)) }
+
+test sines {
+  45 * 65_536     => [46_340, 46_341, 46_340, 46_341, 46_341, 46_341, 46_341]
+  -45 * 65_536    => [-46_341, -46_340, -46_340, -46_341, -46_341, -46_341, -46_341]
+  i32.min_value() => [-9121, -9120, -9120, -9121, -9121, -9121, -9121]
+}
+
+test "the cosine of one step is just under 1" {
+  expect in_each_mode(mode => epsilon.cos(mode))
+    == [65_535, 65_536, 65_535, 65_536, 65_536, 65_536, 65_536]
+}
+
+test "a whole turn more or less changes no sine or cosine" (angle: Fixed, mode: Round) {
+  turned = a_turn_from(angle)
+  expect turned.sin(mode) == angle.sin(mode) and turned.cos(mode) == angle.cos(mode)
+}
+
+// It goes toward zero, so that it can't saturate.
+fn a_turn_from(angle: Fixed) -> Fixed {
+  angle.add(from_int(if angle < zero { 360 } else { -360 }))
+}
