@@ -139,6 +139,14 @@ pub fn Fixed.sin(self, rounding: Round) -> Fixed { scaled(one, point_toward(self
 
 pub fn Fixed.cos(self, rounding: Round) -> Fixed { scaled(one, point_toward(self).x, rounding) }
 
+// The x and the y of the vector with this length and angle. An angle of 0 points along positive x,
+// and 90 along positive y. Each part is rounded once, so it's closer than a product with `cos` or
+// `sin` would be.
+pub fn vector(length: Fixed, angle: Fixed, rounding: Round) -> (Fixed, Fixed) {
+  point = point_toward(angle)
+  (scaled(length, point.x, rounding), scaled(length, point.y, rounding))
+}
+
 inline fn point_toward(angle: Fixed) -> circle.Point {
   circle.point_at((2 * Int(angle.raw)).floor_mod(circle.turn))
 }

@@ -234,9 +234,48 @@ test "the cosine of one step is just under 1" {
     == [65_535, 65_536, 65_535, 65_536, 65_536, 65_536, 65_536]
 }
 
-test "a whole turn more or less changes no sine or cosine" (angle: Fixed, mode: Round) {
+fn raw_vector(length: i32, angle: i32, rounding: Round) -> (i32, i32) {
+  (x, y) = vector(of_raw(length), of_raw(angle), rounding)
+  (x.raw, y.raw)
+}
+
+test raw_vector {
+  1000 * 65_536, 45 * 65_536, :ceiling => (46_340_951, 46_340_951)
+  5, 30 * 65_536, :half_up             => (4, 3)
+  5, 30 * 65_536, :half_down           => (4, 2)
+  5, 30 * 65_536, :half_even           => (4, 2)
+  5, 30 * 65_536, :ceiling             => (5, 3)
+  5, 120 * 65_536, :half_up            => (-3, 4)
+  5, 120 * 65_536, :half_even          => (-2, 4)
+  -5, 30 * 65_536, :floor              => (-5, -3)
+  -5, 30 * 65_536, :down               => (-4, -2)
+  1_850_662_061, 3_906_709, :floor     => (936_172_948, 1_596_411_687)
+  1_850_662_061, 3_906_709, :ceiling   => (936_172_949, 1_596_411_688)
+}
+
+const nearest_modes: [Round; 3] = [:half_down, :half_up, :half_even]
+
+test "a long vector's parts are rounded once, even where they're close to a tie" {
+  mode = each(nearest_modes)
+  expect raw_vector(1000 * 65_536, 45 * 65_536, mode) == (46_340_950, 46_340_950)
+  expect raw_vector(1_020_431_311, 2_535_863, mode) == (796_440_221, 637_936_544)
+}
+
+test "each part of a vector saturates by itself" {
+  mode = each(Round.all)
+  expect vector(lowest, from_int(180), mode) == (highest, zero)
+  expect vector(lowest, from_int(-90), mode) == (zero, highest)
+  expect vector(lowest, zero, mode) == (lowest, zero)
+}
+
+test "a vector of no length is (0, 0)" (angle: Fixed, mode: Round) {
+  expect vector(zero, angle, mode) == (zero, zero)
+}
+
+test "a whole turn more or less changes nothing" (length: Fixed, angle: Fixed, mode: Round) {
   turned = a_turn_from(angle)
   expect turned.sin(mode) == angle.sin(mode) and turned.cos(mode) == angle.cos(mode)
+  expect vector(length, turned, mode) == vector(length, angle, mode)
 }
 
 // It goes toward zero, so that it can't saturate.
