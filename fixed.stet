@@ -10,6 +10,7 @@ pub module
 import ./circle
 import ./exact
 import ./root
+import ./slope
 
 must not panic
 
@@ -160,6 +161,21 @@ inline fn scaled(length: Fixed, coordinate: circle.Coordinate, rounding: Round) 
 }
 
 const dropped_bits = circle.places - spare_bits
+
+// The angle of the vector (x, y), which is 0 for (0, 0). The true angle is above -180 and at most
+// 180, but it can be rounded to -180.
+pub fn angle_of(x: Fixed, y: Fixed, rounding: Round) -> Fixed {
+  (width, height) = (Int(x.raw.abs()), Int(y.raw.abs()))
+
+  // These count quarter steps. Each mirrors the one before it into twice as much of the circle.
+  in_octant = slope.angle(min(width, height), max(width, height))
+  in_quadrant = if height > width { right_angle - in_octant } else { in_octant }
+  in_half = if x.raw < 0 { 2 * right_angle - in_quadrant } else { in_quadrant }
+  in_turn = if y.raw < 0 { -in_half } else { in_half }
+  saturate(drop_fraction(in_turn * (scale / 4), rounding))
+}
+
+const right_angle = 90 * scale * 4
 
 // Rounds to a whole number. That can be 32768, which an Int holds and a Fixed doesn't.
 pub inline fn Fixed.to_int(self, rounding: Round) -> Int {

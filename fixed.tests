@@ -282,3 +282,65 @@ test "a whole turn more or less changes nothing" (length: Fixed, angle: Fixed, m
 fn a_turn_from(angle: Fixed) -> Fixed {
   angle.add(from_int(if angle < zero { 360 } else { -360 }))
 }
+
+fn angles(x: i32, y: i32) -> List<i32> {
+  in_each_mode(mode => angle_of(of_raw(x), of_raw(y), mode))
+}
+
+test angles {
+  3, 4               => [3_481_934, 3_481_935, 3_481_934, 3_481_935, 3_481_934, 3_481_934, 3_481_934]
+  i32.max_value(), 1 => [0, 1, 0, 1, 0, 0, 0]
+}
+
+test "only a vector's direction matters to its angle" (x: i16, y: i16, factor: u16) {
+  expect angles(3 * 65_536, 4 * 65_536) == angles(3, 4)
+  times = i32(factor) + 1
+  expect angles(x * times, y * times) == angles(x, y)
+}
+
+test "the axes, the diagonals and (0, 0) have exact angles" {
+  mode = each(Round.all)
+  for size in [epsilon, one, highest] {
+    (plus, minus) = (size, size.neg())
+    around = [(plus, zero), (plus, plus), (zero, plus), (minus, plus), (minus, zero)]
+    for eighths, (x, y) in around { expect angle_of(x, y, mode) == from_int(45 * eighths) }
+    for eighths, (x, y) in around[..4] {
+      expect angle_of(x, y.neg(), mode) == from_int(-45 * eighths)
+    }
+  }
+
+  expect angle_of(lowest, lowest, mode) == from_int(-135) and angle_of(zero, zero, mode) == zero
+}
+
+test "an angle just above -180 can be rounded to it" {
+  (end, next) = (from_int(-180).raw, i32(-11_796_479))
+  expect angles(i32.min_value(), -1) == [end, next, next, end, end, end, end]
+}
+
+test "an angle is right where it's very close to a tie or to a whole step" {
+  expect angle_of(of_raw(1_956_486_122), of_raw(194_786_155), each(nearest_modes)).raw == 372_610
+  expect angles(1_614_786_349, 1_155_492_973)[..2] == [2_332_189, 2_332_190]
+}
+
+// An angle's rounding moves the tip of a long vector most, so many of these are nearly 100 long.
+test "aiming at a target that's at most 100 away hits it within a step" (seed: u32) {
+  var rng = random.new(seed)
+  reach = 100 * 65_536
+  for _ in 0..50 {
+    x = rng.below(2 * reach + 1) - reach
+    furthest = (reach * reach - x * x).isqrt()
+    for y in [furthest, -furthest, rng.below(furthest + 1), -rng.below(furthest + 1)] {
+      shift = rng.below(24)
+      expect_hit(i32(x), i32(y))
+      expect_hit(i32(x / (1 << shift)), i32(y / (1 << shift)))
+    }
+  }
+}
+
+fn expect_hit(x: i32, y: i32) {
+  for mode in nearest_modes {
+    (length, angle) = (hypot(of_raw(x), of_raw(y), mode), angle_of(of_raw(x), of_raw(y), mode))
+    (back_x, back_y) = raw_vector(length.raw, angle.raw, mode)
+    expect (back_x - x).abs() <= 1 and (back_y - y).abs() <= 1
+  }
+}
