@@ -1,4 +1,5 @@
 import random
+import ./check/truth
 
 fn of_raw(raw: i32) -> Fixed { Fixed { raw } }
 
@@ -343,4 +344,52 @@ fn expect_hit(x: i32, y: i32) {
     (back_x, back_y) = raw_vector(length.raw, angle.raw, mode)
     expect (back_x - x).abs() <= 1 and (back_y - y).abs() <= 1
   }
+}
+
+fn expect_true_vectors(lengths: [i32], angle: i32) {
+  point = truth.point_at(2 * Int(angle))
+  for mode in Round.all {
+    expect of_raw(angle).cos(mode).raw == truth.part(65_536, point.x, mode)
+    expect of_raw(angle).sin(mode).raw == truth.part(65_536, point.y, mode)
+    for length in lengths {
+      (x, y) = raw_vector(length, angle, mode)
+      expect x == truth.part(length, point.x, mode) and y == truth.part(length, point.y, mode)
+    }
+  }
+}
+
+fn expect_true_angles(x: i32, y: i32) {
+  steps = truth.angle_of(x, y)
+  for mode in Round.all {
+    expect angle_of(of_raw(x), of_raw(y), mode).raw == truth.raw_angle(steps, mode)
+  }
+}
+
+const extremes: [i32; 9] = [
+  i32.min_value(),
+  i32.min_value() + 1,
+  -3,
+  -1,
+  0,
+  1,
+  3,
+  i32.max_value() - 1,
+  i32.max_value(),
+]
+
+test "vectors at and beside each multiple of 15 degrees are the true ones" {
+  expect_true_vectors(extremes, i32(each(-24..25) * 15 * 65_536 + each(-1, 0, 1)))
+}
+
+test "extreme values get the true vectors and angles" {
+  a = each(extremes)
+  expect_true_vectors(extremes, a)
+  for b in extremes { expect_true_angles(a, b) }
+}
+
+test "random values get the true vectors and angles" (seed: u32) {
+  var rng = random.new(seed)
+  expect_true_vectors([random_raw(edit rng), i32.wrap(rng.below(1 << 32))], random_raw(edit rng))
+  expect_true_angles(random_raw(edit rng), random_raw(edit rng))
+  expect_true_angles(i32.wrap(rng.below(1 << 32)), i32.wrap(rng.below(1 << 32)))
 }
