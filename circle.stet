@@ -27,10 +27,7 @@ pub inline fn point_at(angle: Angle) -> Point {
   sine = (series(1, rest * rest) * rest) >> degree_bits
   shortfall = (series(2, rest * rest) * (rest * rest)) >> (2 * degree_bits)
 
-  Point {
-    x: x - times(x, shortfall) - times(y, sine),
-    y: y - times(y, shortfall) + times(x, sine),
-  }
+  Point { x: x - times(x, shortfall) - times(y, sine), y: y - times(y, shortfall) + times(x, sine) }
 }
 
 // Sums every other term from `first` on, with alternating signs, by Horner's rule. `square` is that
@@ -102,11 +99,13 @@ fn working_sine(degrees: Int) -> i128? {
   var sum: i128 = 0
   for pair in reverse 1..18 {
     sum = try radians.checked_sub(
-      try sum.mul_div(square / (2 * pair * (2 * pair + 1)), working_one, :half_even),
+      try sum.mul_div(square / (2 * pair * (2 * pair + 1)), working_one, :half_even)
     )
   }
 
   sum
 }
 
-fn shorten(working: i128) -> i128? { working.div_round(1 << (working_places - places), :half_even) }
+fn shorten(working: i128) -> i128? {
+  working.div_round(1 << (working_places - places), :half_even)
+}

@@ -35,10 +35,22 @@ pub fn point_at(half_steps: Int) -> Point {
   sum
 }
 
+// Adds two angles. It's quicker than `point_at`, and thousands in a row lose only a few more
+// places.
+pub fn Point.turned_by(self, other: Point) -> Point {
+  Point {
+    x: @x.mul(other.x).sub(@y.mul(other.y)).shr(places),
+    y: @x.mul(other.y).add(@y.mul(other.x)).shr(places),
+  }
+}
+
 // The raw value of a length times a cosine or a sine.
 pub fn part(length: i32, coordinate: Integer, rounding: Round) -> Int {
-  whole = rounded(kept(coordinate).mul_int(length), kept_places, rounding)
-  (whole.to_int() else panic("a part is no longer than its vector")).clamp(-(1 << 31), (1 << 31) - 1)
+  whole = rounded(to_places(coordinate, kept_places).mul_int(length), kept_places, rounding)
+  (whole.to_int() else panic("a part is no longer than its vector")).clamp(
+    -(1 << 31),
+    (1 << 31) - 1,
+  )
 }
 
 // The angle of a vector, in steps.
@@ -59,7 +71,8 @@ pub fn angle_of(x: Int, y: Int) -> Integer {
 
 // The raw value of an angle that `angle_of` gave.
 pub fn raw_angle(steps: Integer, rounding: Round) -> Int {
-  rounded(kept(steps), kept_places, rounding).to_int() else panic("an angle is at most 180")
+  rounded(to_places(steps, kept_places), kept_places, rounding).to_int()
+    else panic("an angle is at most 180")
 }
 
 // Euler's series, for a slope of at most 1 either way.
@@ -76,7 +89,9 @@ fn arctangent(rise: Int, run: Int) -> Integer {
   sum
 }
 
-fn kept(number: Integer) -> Integer { rounded(number, places - kept_places, :half_even) }
+pub fn to_places(number: Integer, count: Int) -> Integer {
+  rounded(number, places - count, :half_even)
+}
 
 fn rounded(number: Integer, dropped_places: Size, rounding: Round) -> Integer {
   number.div_rounded(Integer.from_int(1).shl(dropped_places), rounding)
