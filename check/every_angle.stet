@@ -1,13 +1,18 @@
-// Checks that no input at all gets a wrong sine, cosine or vector.
+// Checks that no input at all gets a wrong sine, cosine, vector or angle.
 //
-// The claims in fixed.stet say that each is a length times a coordinate of `circle.point_at`,
-// rounded once. That can only differ from the truth if the coordinate's error carries the product
-// past a half step. So for each angle, this finds the length that comes closest to one, and checks
-// that even the longest length's error is smaller than that miss.
+// The claims in fixed.stet say that a sine, a cosine or a part is a length times a coordinate of
+// `circle.point_at`, rounded once. That can only differ from the truth if the coordinate's error
+// carries the product past a half step. So for each angle, this finds the length that comes closest
+// to one, and checks that even the longest length's error is smaller than that miss.
+//
+// The claims also say that a vector's angle comes from `slope.estimate`, or in a close call from a
+// comparison with a half step's point. So this tries every estimate, and for each half step it
+// checks the point's error against the vector that comes closest to lying on it.
 import big { Integer }
 import parallel
 import /circle
 import /fixed { Fixed }
+import /slope
 import ./closest
 import ./truth
 
@@ -41,10 +46,16 @@ fn main() -> u8 {
 fn check_part(part: Int) -> i128 {
   first = part * part_size
   half_step = truth.point_at(1)
-  var model = truth.point_at(first), margin = i128.max_value()
+  var model = truth.point_at(first), margin = i128.max_value(), ratio_before = 0
   for half_steps in first..=first + part_size {
     point = Point { x: shortened(model.x), y: shortened(model.y) }
     if half_steps % 2 == 0 { margin = min(margin, check_vectors(half_steps, point)) }
+    margin = min(margin, check_close_calls(half_steps, point))
+
+    // This floor is the true one, since no slope is as close to the angle as the model's error.
+    ratio = Int(point.y.mul_div(longest, point.x, :floor) else panic("a slope is at most 1"))
+    if half_steps > first { check_estimates(half_steps, ratio_before, ratio) }
+    ratio_before = ratio
     model = model.turned_by(half_step)
   }
 
@@ -100,6 +111,58 @@ fn check_size(size: i128, is_exact: Bool, angle_from_axis: Int) -> i128 {
   }
 
   margin
+}
+
+// Checks that every slope is on the same side of the package's point as of the true one.
+fn check_close_calls(half_steps: Int, truly: Point) -> i128 {
+  point = package_point(half_steps)
+
+  // Only these two angles have a vector that lies on them.
+  if half_steps == 0 or half_steps == 45 * degree {
+    if point.x > 0 and point.y == (if half_steps == 0 { 0 } else { point.x }) {
+      return i128.max_value()
+    }
+
+    fail Mistake { half_steps, problem: "the slope isn't exact" }
+  }
+
+  // Its count is the run, and its whole number is the rise.
+  hardest = closest.approach(truly.y, truly.x, longest)
+  error = (point.x - truly.x).abs() + (point.y - truly.y).abs()
+  margin = hardest.miss.abs() / (longest * (error + 2))
+  if margin < 1 {
+    fail Mistake { half_steps, problem: "the slope is too rough" }
+  }
+
+  // Again, this tries the built code. Only a negative raw value can be as long as the longest.
+  quarter_steps = 2 * half_steps - hardest.miss.sign() - 4 * right_angle
+  (x, y) = (of_raw(-hardest.count), of_raw(-hardest.whole))
+  for mode in Round.all {
+    if fixed.angle_of(x, y, mode) != rounded(quarter_steps, mode) {
+      fail Mistake { half_steps, problem: "the angle of ({x}, {y}) is wrong" }
+    }
+  }
+
+  margin
+}
+
+// A ratio stands for all the slopes that are cut short to it. `first` is the ratio of the half step
+// before this one, and `last` is that of this one.
+fn check_estimates(half_steps: Int, first: Int, last: Int) {
+  // These two have slopes on both sides of their half steps, so they have to be close calls.
+  var is_right = slope.estimate(first) == slope.Estimate { nearest: half_steps - 1, side: 0 }
+    and slope.estimate(last) == slope.Estimate { nearest: half_steps, side: 0 }
+
+  for ratio in first + 1..last {
+    guess = slope.estimate(ratio)
+    is_from_below = guess.nearest == half_steps - 1 and guess.side is 0 | 1
+    is_from_above = guess.nearest == half_steps and guess.side is 0 | -1
+    if not (is_from_below or is_from_above) { is_right = false }
+  }
+
+  if not is_right {
+    fail Mistake { half_steps, problem: "an estimate is too rough" }
+  }
 }
 
 fn package_point(half_steps: Int) -> Point {
