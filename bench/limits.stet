@@ -16,6 +16,10 @@ table Load  | limit: F64 {
   div       | 4.5
   sqrt      | 7.5
   hypot     | 9.0
+  sin       | 19.0
+  cos       | 19.0
+  vector    | 26.0
+  angle_of  | 16.0
   ball_step | 26.0
   lane_step | 8.0
 }
@@ -43,6 +47,18 @@ fn main() -> u8 {
       "hypot",
       operands,
       all => chain(all, (a, b, rounding) => fixed.hypot(a, b, rounding)),
+    )
+    bench.time("sin", operands, all => chain(all, (a, _, rounding) => a.sin(rounding)))
+    bench.time("cos", operands, all => chain(all, (a, _, rounding) => a.cos(rounding)))
+    bench.time("vector", operands, all => chain(all, (a, b, rounding) => {
+      (x, y) = fixed.vector(b, a, rounding)
+      x.add(y)
+    }))
+
+    bench.time(
+      "angle_of",
+      operands,
+      all => chain(all, (a, b, rounding) => fixed.angle_of(a, b, rounding)),
     )
     bench.time("ball_step", tee, lie => play_alone(lie))
     bench.time("lane_step", tee, lie => {
