@@ -54,6 +54,33 @@ pub spec fn rounded_root(square: u64, rounding: Round) -> Int {
   choose(below, 4 * square - (2 * below + 1) * (2 * below + 1), rounding)
 }
 
+// No whole number can hold a true cosine or sine, so the claims on angles go as far as a coordinate
+// with 94 binary places. check/every_angle.stet shows that the true one would give the same answer.
+pub spec fn part(length: Int, coordinate: Int, rounding: Round) -> Int {
+  clamped(rounded(length * coordinate, 1 << 94, rounding))
+}
+
+// The same direction as this raw angle, in half steps from 0 up to a turn.
+pub spec fn within_turn(angle: Int) -> Int { 2 * angle.floor_mod(360 * 65536) }
+
+// The angle of (x, y) in quarter steps, given how far it is from the nearest axis.
+pub spec fn from_axis(x: Int, y: Int, offset: Int) -> Int {
+  degree = 4 * 65536
+  if max(y, -y) <= max(x, -x) {
+    if x >= 0 {
+      return if y >= 0 { offset } else { -offset }
+    }
+
+    return if y >= 0 { 180 * degree - offset } else { -180 * degree + offset }
+  }
+
+  if y > 0 {
+    return if x >= 0 { 90 * degree - offset } else { 90 * degree + offset }
+  }
+
+  if x >= 0 { -90 * degree + offset } else { -90 * degree - offset }
+}
+
 // A number in decimal. A whole one has no point.
 pub spec fn printed(raw: Int) -> [u8] {
   magnitude = max(raw, -raw)

@@ -136,14 +136,27 @@ pub inline fn hypot(x: Fixed, y: Fixed, rounding: Round) -> Fixed {
 }
 
 // An angle is in degrees, and any number is a valid one.
-pub fn Fixed.sin(self, rounding: Round) -> Fixed { scaled(one, point_toward(self).y, rounding) }
+pub fn Fixed.sin(self, rounding: Round) -> Fixed {
+  claim result.raw == exact.part(65536, circle.point_at(exact.within_turn(@raw)).y, rounding)
 
-pub fn Fixed.cos(self, rounding: Round) -> Fixed { scaled(one, point_toward(self).x, rounding) }
+  scaled(one, point_toward(self).y, rounding)
+}
+
+pub fn Fixed.cos(self, rounding: Round) -> Fixed {
+  claim result.raw == exact.part(65536, circle.point_at(exact.within_turn(@raw)).x, rounding)
+
+  scaled(one, point_toward(self).x, rounding)
+}
 
 // The x and the y of the vector with this length and angle. An angle of 0 points along positive x,
 // and 90 along positive y. Each part is rounded once, so it's closer than a product with `cos` or
 // `sin` would be.
 pub fn vector(length: Fixed, angle: Fixed, rounding: Round) -> (Fixed, Fixed) {
+  spec direction = circle.point_at(exact.within_turn(angle.raw))
+
+  claim result.0.raw == exact.part(length.raw, direction.x, rounding)
+  claim result.1.raw == exact.part(length.raw, direction.y, rounding)
+
   point = point_toward(angle)
   (scaled(length, point.x, rounding), scaled(length, point.y, rounding))
 }
@@ -153,6 +166,8 @@ inline fn point_toward(angle: Fixed) -> circle.Point {
 }
 
 inline fn scaled(length: Fixed, coordinate: circle.Coordinate, rounding: Round) -> Fixed {
+  claim result.raw == exact.part(length.raw, coordinate, rounding)
+
   product = coordinate * length.raw
 
   // This keeps 15 bits below the last place, and a 16th that says whether any others were set.
@@ -165,6 +180,11 @@ const dropped_bits = circle.places - spare_bits
 // The angle of the vector (x, y), which is 0 for (0, 0). The true angle is above -180 and at most
 // 180, but it can be rounded to -180.
 pub fn angle_of(x: Fixed, y: Fixed, rounding: Round) -> Fixed {
+  spec offset = slope.angle(min(x.raw.abs(), y.raw.abs()), max(x.raw.abs(), y.raw.abs()))
+
+  claim result.raw
+    == exact.clamped(exact.rounded(exact.from_axis(x.raw, y.raw, offset), 4, rounding))
+
   (width, height) = (Int(x.raw.abs()), Int(y.raw.abs()))
 
   // These count quarter steps. Each mirrors the one before it into twice as much of the circle.
@@ -172,7 +192,15 @@ pub fn angle_of(x: Fixed, y: Fixed, rounding: Round) -> Fixed {
   in_quadrant = if height > width { right_angle - in_octant } else { in_octant }
   in_half = if x.raw < 0 { 2 * right_angle - in_quadrant } else { in_quadrant }
   in_turn = if y.raw < 0 { -in_half } else { in_half }
-  saturate(drop_fraction(in_turn * (scale / 4), rounding))
+  of_quarter_steps(in_turn, rounding)
+}
+
+inline fn of_quarter_steps(count: Int, rounding: Round) -> Fixed {
+  require -(1 << 48) <= count <= 1 << 48
+
+  claim result.raw == exact.clamped(exact.rounded(count, 4, rounding))
+
+  saturate(drop_fraction(count * (scale / 4), rounding))
 }
 
 const right_angle = 90 * scale * 4

@@ -2,11 +2,12 @@
 // those can't hide one in the code. This file is only here for its proofs.
 import ./fixed { Fixed }
 
-pub fn every_operation(a: Fixed, b: Fixed, n: Int, rounding: Round) -> ([Fixed; 10], Int) {
+pub fn every_operation(a: Fixed, b: Fixed, n: Int, rounding: Round) -> ([Fixed; 15], Int) {
   claim never panics
   claim terminates
   claim never allocates
 
+  (x, y) = fixed.vector(a, b, rounding)
   numbers = [
     fixed.from_int(n),
     fixed.from_ratio(a.raw, b.raw, rounding),
@@ -18,6 +19,11 @@ pub fn every_operation(a: Fixed, b: Fixed, n: Int, rounding: Round) -> ([Fixed; 
     a.div(b, rounding),
     a.sqrt(rounding),
     fixed.hypot(a, b, rounding),
+    a.sin(rounding),
+    a.cos(rounding),
+    x,
+    y,
+    fixed.angle_of(a, b, rounding),
   ]
 
   (numbers, a.to_int(rounding))

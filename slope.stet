@@ -13,6 +13,10 @@ pub type Side = Int where 0 <= it <= 1 << 31
 pub inline fn angle(rise: Side, run: Side) -> Int {
   require rise <= run
 
+  // check/every_angle.stet relies on these, and tries `estimate` and `circle.point_at` themselves.
+  claim if rise == 0 { result == 0 } else if rise == run { result == 45 * 4 * 65536 }
+  claim if 0 < rise < run { follows(estimate(rise * (1 << 31) / run), rise, run, result) }
+
   // These are the only exact answers. Games often meet them, and they'd be close calls.
   if rise == 0 { return 0 }
   if rise == run { return 2 * 45 * circle.degree }
@@ -21,8 +25,14 @@ pub inline fn angle(rise: Side, run: Side) -> Int {
   2 * guess.nearest + if guess.side != 0 { guess.side } else { side_of(guess.nearest, rise, run) }
 }
 
+spec fn follows(guess: Estimate, rise: Int, run: Int, answer: Int) -> Bool {
+  point = circle.point_at(guess.nearest.floor_mod(360 * 2 * 65536))
+  lean = if guess.side != 0 { guess.side } else { point.x * rise - point.y * run }
+  answer == 2 * guess.nearest + if lean > 0 { 1 } else if lean < 0 { -1 } else { 0 }
+}
+
 // Returns 1 if the slope is steeper than the angle, -1 if it's less steep, and 0 if they're equal.
-pub fn side_of(half_steps: Int, rise: Side, run: Side) -> Int {
+fn side_of(half_steps: Int, rise: Side, run: Side) -> Int {
   point = circle.point_at(half_steps.floor_mod(circle.turn))
   Int(point.x * rise > point.y * run) - Int(point.x * rise < point.y * run)
 }

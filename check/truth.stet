@@ -56,17 +56,18 @@ pub fn part(length: i32, coordinate: Integer, rounding: Round) -> Int {
 // The angle of a vector, in steps.
 pub fn angle_of(x: Int, y: Int) -> Integer {
   if y == 0 and x >= 0 { return Integer.from_int(0) }
-  if y < 0 { return angle_of(x, -y).neg() }
 
-  radians = if y <= x {
-    arctangent(y, x)
-  } else if y <= -x {
-    pi.sub(arctangent(y, -x))
+  height = y.abs()
+  radians = if height <= x {
+    arctangent(height, x)
+  } else if height <= -x {
+    pi.sub(arctangent(height, -x))
   } else {
-    pi.shr(1).sub(arctangent(x, y))
+    pi.shr(1).sub(arctangent(x, height))
   }
 
-  radians.mul_int(180 * 65_536).shl(places).div_rounded(pi, :half_even) else panic("pi isn't 0")
+  steps = divided(radians.mul_int(180 * 65_536).shl(places), pi)
+  if y < 0 { steps.neg() } else { steps }
 }
 
 // The raw value of an angle that `angle_of` gave.
