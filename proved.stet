@@ -1,6 +1,7 @@
 // What must never happen to a game, stated without the definitions in exact.stet, so that a slip in
 // those can't hide one in the code. This file is only here for its proofs.
 import ./fixed { Fixed }
+import ./slope
 
 pub fn every_operation(a: Fixed, b: Fixed, n: Int, rounding: Round) -> ([Fixed; 15], Int) {
   claim never panics
@@ -107,6 +108,75 @@ pub proof fn nothing_saturates_early(a: Fixed, b: Fixed, rounding: Round) {
     size_of(a.raw * 65536) > 2_147_483_646 * size_of(b.raw)
   }
 }
+
+pub proof fn whole_turns_change_nothing(length: Fixed, a: Fixed, b: Fixed, rounding: Round) {
+  require (a.raw - b.raw) % (360 * 65536) == 0
+
+  claim a.sin(rounding) == b.sin(rounding) and a.cos(rounding) == b.cos(rounding)
+  claim fixed.vector(length, a, rounding) == fixed.vector(length, b, rounding)
+}
+
+pub proof fn lengths_of_zero_and_one(angle: Fixed, rounding: Round) {
+  claim fixed.vector(fixed.zero, angle, rounding) == (fixed.zero, fixed.zero)
+  claim fixed.vector(fixed.one, angle, rounding) == (angle.cos(rounding), angle.sin(rounding))
+}
+
+pub proof fn negative_lengths_point_the_other_way(
+  length: Fixed,
+  opposite: Fixed,
+  angle: Fixed,
+  rounding: Round,
+) {
+  require opposite.raw == -length.raw
+
+  spec forward = fixed.vector(length, angle, rounding)
+  spec backward = fixed.vector(opposite, angle, mirrored(rounding))
+
+  claim are_opposite(forward.0, backward.0) and are_opposite(forward.1, backward.1)
+}
+
+pub proof fn axes_and_diagonals_are_exact(x: Fixed, y: Fixed, rounding: Round) {
+  spec angle = fixed.angle_of(x, y, rounding).raw
+
+  claim if y.raw == 0 {
+    angle == if x.raw >= 0 { 0 } else { 180 * 65536 }
+  }
+
+  claim if x.raw == 0 { angle == y.raw.sign() * 90 * 65536 }
+  claim if size_of(x.raw) == size_of(y.raw) {
+    angle == y.raw.sign() * (if x.raw > 0 { 45 } else { 135 }) * 65536
+  }
+}
+
+pub proof fn only_direction_matters(
+  x: Fixed,
+  y: Fixed,
+  far_x: Fixed,
+  far_y: Fixed,
+  factor: Int,
+  rounding: Round,
+) {
+  require factor > 0, far_x.raw == factor * x.raw, far_y.raw == factor * y.raw
+
+  claim fixed.angle_of(far_x, far_y, rounding) == fixed.angle_of(x, y, rounding)
+
+  spec (width, height) = (size_of(x.raw), size_of(y.raw))
+  prove size_of(far_x.raw) == factor * width and size_of(far_y.raw) == factor * height
+  prove (far_x.raw < 0) == (x.raw < 0) and (far_y.raw < 0) == (y.raw < 0)
+  prove (factor * height > factor * width) == (height > width)
+  if height > width {
+    slope.size_is_ignored(width, height, size_of(far_x.raw), size_of(far_y.raw), factor)
+  } else {
+    slope.size_is_ignored(height, width, size_of(far_y.raw), size_of(far_x.raw), factor)
+  }
+}
+
+// The mode that treats a number's opposite as this one treats the number.
+spec fn mirrored(rounding: Round) -> Round {
+  if rounding is :floor { :ceiling } else if rounding is :ceiling { :floor } else { rounding }
+}
+
+spec fn are_opposite(a: Fixed, b: Fixed) -> Bool { a.neg() == b or b.neg() == a }
 
 spec fn size_of(number: Int) -> Int { max(number, -number) }
 
