@@ -161,9 +161,7 @@ pub proof fn only_direction_matters(
   claim fixed.angle_of(far_x, far_y, rounding) == fixed.angle_of(x, y, rounding)
 
   spec (width, height) = (size_of(x.raw), size_of(y.raw))
-  prove size_of(far_x.raw) == factor * width and size_of(far_y.raw) == factor * height
   prove (far_x.raw < 0) == (x.raw < 0) and (far_y.raw < 0) == (y.raw < 0)
-  prove (factor * height > factor * width) == (height > width)
   if height > width {
     slope.size_is_ignored(width, height, size_of(far_x.raw), size_of(far_y.raw), factor)
   } else {

@@ -39,11 +39,9 @@ pub proof fn size_is_ignored(rise: Side, run: Side, far_rise: Side, far_run: Sid
   if rise == 0 or rise == run { return }
   prove 0 < far_rise < far_run
   spec ratio = rise * (1 << 31) / run
-  prove ratio * far_run <= far_rise * (1 << 31) < (ratio + 1) * far_run
   prove far_rise * (1 << 31) / far_run == ratio
   spec point = circle.point_at(estimate(ratio).nearest.floor_mod(360 * 2 * 65536))
   lean_keeps_its_sign(point.x, point.y, rise, run, far_rise, far_run, factor)
-  prove follows(estimate(ratio), rise, run, angle(rise, run))
   prove follows(estimate(ratio), far_rise, far_run, angle(far_rise, far_run))
 }
 
@@ -60,8 +58,6 @@ proof fn lean_keeps_its_sign(
 
   claim (x * far_rise > y * far_run) == (x * rise > y * run)
   claim (x * far_rise < y * far_run) == (x * rise < y * run)
-
-  prove x * far_rise - y * far_run == factor * (x * rise - y * run)
 }
 
 // Returns 1 if the slope is steeper than the angle, -1 if it's less steep, and 0 if they're equal.

@@ -20,16 +20,14 @@ pub fn approach(a: i128, b: i128, limit: Int) -> Approach {
     invariant before.miss == before.count * a - before.whole * b
     invariant best.miss == best.count * a - best.whole * b
     invariant 0 <= best.miss < -before.miss or -before.miss < best.miss <= 0
+
+    // The two fractions are neighbors, which have none with a smaller count between them.
     invariant size_of(best.count * before.whole - before.count * best.whole) == 1
 
     times = -before.miss / best.miss
     if times > (limit - before.count) / best.count {
       spec (next_count, next_whole) =
         (before.count + times * best.count, before.whole + times * best.whole)
-      prove next_count > limit
-      prove next_count * a - next_whole * b == before.miss + times * best.miss
-      prove best.count * next_whole - next_count * best.whole
-        == best.count * before.whole - before.count * best.whole
       proof none_is_closer(a, b, best.count, best.whole, next_count, next_whole)
       break
     }
@@ -80,11 +78,12 @@ proof fn is_no_closer(
 
   claim size_of(count * a - whole * b) >= size_of(miss)
 
-  // Any fraction is made of so many of each neighbor, and its miss is made in the same way.
   spec sign = q * next_p - next_q * p
   spec (u, v) = (count * next_p - next_q * whole, q * whole - count * p)
+
+  // Any fraction is made of so many of each neighbor, and its miss is made in the same way.
   prove u * q + v * next_q == sign * count
-  prove u * miss + v * next_miss == sign * (count * a - whole * b)
+    and u * miss + v * next_miss == sign * (count * a - whole * b)
   if sign == 1 {
     adds_up(u, v, q, next_q, miss, next_miss)
   } else {
@@ -98,6 +97,4 @@ proof fn adds_up(u: Int, v: Int, q: Int, next_q: Int, miss: Int, next_miss: Int)
   require next_miss <= 0 <= miss or miss <= 0 <= next_miss
 
   claim size_of(u * miss + v * next_miss) >= size_of(miss)
-
-  prove u >= 1 and v <= 0 or u <= -1 and v >= 1
 }
