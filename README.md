@@ -46,6 +46,34 @@ The rounding is Stet's own `Round`:
 
 **Dividing by zero** gives `highest` for a positive number, `lowest` for a negative one, and zero for zero. **The root of a negative number** is zero.
 
+## Angles
+An angle is an ordinary `Fixed`, in degrees. Zero points along positive x, and 90 along positive y. Any number is a valid angle, and a whole turn more or less changes nothing. This sends a ball toward a cup at a chosen speed:
+
+```stet
+import games/fixed
+
+fn main() {
+  (ball_x, ball_y) = (fixed.from_int(10), fixed.from_int(20))
+  (cup_x, cup_y) = (fixed.from_int(-20), fixed.from_int(60))
+  speed = fixed.from_int(15)
+
+  aim = fixed.angle_of(cup_x.sub(ball_x), cup_y.sub(ball_y), :half_even)
+  (velocity_x, velocity_y) = fixed.vector(speed, aim, :half_even)
+  Console.print("{aim}")                        // 126.869903564453125
+  Console.print("{velocity_x}, {velocity_y}")   // -9, 12
+}
+```
+
+| Call | What it gives |
+|-|-|
+| `angle.sin(rounding)`, `angle.cos(rounding)` | A sine or a cosine |
+| `vector(length, angle, rounding)` | The pair `(x, y)`, with **x first**. They're the length times the true cosine and the true sine, each rounded once and clamped by itself. A negative length points the opposite way |
+| `angle_of(x, y, rounding)` | A vector's angle. It takes **x first**, unlike C's `atan2`. The true angle is above -180 and at most 180, but rounding can give -180. The angle of (0, 0) is 0 |
+
+These are exact too, however close the true answer lies to where the rounding turns. Use `vector` and not `length.mul(angle.sin(…), …)`, which rounds twice, and can be 500 steps off at a length of 1000. If you take the `hypot` and the `angle_of` a vector that's at most 100 long, and make a `vector` from them, all rounded to the nearest, you're back within one step on each axis.
+
+They use no floats and never allocate. Their constant tables take 7,972 bytes in all: 5,920 for sines and cosines, and 2,052 for `angle_of`, which uses both.
+
 ## Crazy golf
     stet build demo/main.stet -o tmp/golf
     tmp/golf 351,68             # a hole in one
@@ -87,14 +115,22 @@ These are from a 2.1 GHz Xeon with AVX-512.
 | The survey from the tee, which is 15.5 million steps | 0.06 s on four cores | 10 MB |
 | The same with `STET_CORES=1` | 0.16 s | 3 MB |
 
+Ten million calls take about 0.45 s for `sin` or `cos`, 0.6 s for `vector` and 0.4 s for `angle_of`. About one direction in 35 is a close call for `angle_of`, and takes about three times as long.
+
 The arithmetic is tuned for results that seldom saturate, and is slower where many do. The survey plays 16 putts at once in a vector's lanes (demo/volley.stet), and hashes many stretches of their paths at once too (demo/fingerprint.stet). It takes about twice as long with only AVX2, and about 15 seconds as JavaScript, which has no vectors.
 
 ## What's proved
 **The package,** for all inputs and every rounding mode:
-- Each call in the table above gives the exact answer, rounded and clamped as described, with the outcomes given for a zero divisor and a negative root. exact.stet defines those answers. For the roots, that rests on a check of each entry in their table, which runs when the program is built.
+- Each call in the first table gives the exact answer, rounded and clamped as described, with the outcomes given for a zero divisor and a negative root. exact.stet defines those answers. For the roots, that rests on a check of each entry in their table, which runs when the program is built.
 - Without using those definitions, proved.stet shows that sums don't wrap, that no product, quotient or root has the wrong sign, and that a product or a quotient that hasn't saturated is less than a step from the truth, or at most half a step when it's rounded to the nearest. Neither saturates unless its true size is within two steps of 32768, or more.
 - None of those calls panics or loops forever. The compiler checks that they don't allocate in this package's own build, which doesn't cover JavaScript. To have that checked in your game, put `claim never allocates` on a function that calls them.
 - The five constants have their stated values, numbers compare by their values, and a number prints as its exact value, with no zeros at the end of a fraction.
+
+**The calls on angles,** for all inputs and every rounding mode:
+- A sine, a cosine or a part of a vector is the length times the package's own 94-place cosine or sine, rounded once and clamped. The length is 1 for `sin` and `cos`. A vector's angle is its angle from the nearest axis, as slope.stet finds it, moved to the right part of the circle and rounded once. **That those inner values lead to the true answers isn't proved.** It's checked, as the next section says.
+- A whole turn more or less never changes a sine, a cosine or a vector. A length of zero gives (0, 0), a length of 1 gives the cosine and the sine, and a negative length gives the opposite vector, with `:floor` and `:ceiling` swapped.
+- Only a vector's direction matters to its angle: multiplying both parts by a positive whole number doesn't change it. The axes, the diagonals and (0, 0) have their exact angles.
+- None of them panics, loops forever or allocates, with the same limits on the last as above.
 
 **The demo's ball,** which counts as a point, from any start, including one that `Ball.in_motion` makes:
 - Its speed is at most 36 tiles a second on each axis, even after a sail has batted it. That's because each step holds it to that limit.
@@ -107,10 +143,19 @@ The arithmetic is tuned for results that seldom saturate, and is slower where ma
 
 **The survey's lanes** (`Volley.play`) always finish, and give each putt exactly the positions, velocities, number of steps and outcome that a `Ball` would, from any lie and with any timing. That covers their wrapping arithmetic, their estimates of speed, and their rough tests for walls, sails and the cup. It doesn't cover a call that panics. The proofs about sails and lanes rest on checks of the tables of directions and patches, which run when the program is built.
 
+## What's checked on every input that could matter
+test/every_angle.sh covers the rest of the angles' exactness, in about 40 seconds of processor time, and the gate runs it. It compares the package with a model in 200-place big integers, check/truth.stet.
+- **Sines, cosines and vectors.** For each of the 23,592,960 angles in a turn, the package's cosine and sine are exact where the true ones are 0, ±1/2 or ±1. For all the others, no length comes so close to a whole or a half step that their error could carry it past.
+- **The angle of a vector** comes from an estimate, and all 2³¹ + 1 estimates are tried. A close call is settled by comparing the vector with a half step's cosine and sine. For each of the 5,898,241 half steps from 0 to 45 degrees, no vector is so close that their error could put it on the wrong side.
+
+Even the closest input has room for 95 times the error. The search for the closest inputs is proved to find them (check/closest.stet), and each is also run through the real call in every mode. The model's accuracy isn't proved, and nor is the short argument in check/every_angle.stet that joins these checks to the claims.
+
 ## What's only tested
 - The arithmetic is also tested against a plain version, and slow/roots.sh checks the root of every number.
+- The calls on angles are also sampled from end to end against the model, on extreme and random inputs.
+- Getting back within a step of a target is only sampled. It follows from exactness, by hand: at a length of 100, half a step of angle moves the tip 0.88 of a step, and the two other roundings add at most half a step each.
 - A player's putts end by themselves, bounce off the sails and stay under the top speed. slow/rounds.sh plays two million random rounds, in which no ball is stuck or held back.
 - The same putt follows the same path. The compiler checks that a step can't read a clock or anything else outside, and tests compare a hash of every step of thousands of putts with a recorded one. Those include putts with each of the 360 timings.
 - The survey's choice of putts, its totals and its fingerprint are the same as from playing each putt alone, in whatever order its threads finish. As it runs, it also checks each stretch's starting point against the hash so far.
-- Speed. test/speed.sh times `add`, `sub`, `mul`, `div`, `sqrt`, `hypot` and `Ball.step` against a little plain arithmetic on the same machine, and fails if one takes two to three times as long as it does today, or the lanes three and a half. It also wants three million calls of `Ball.step` a second. test/demo.sh gives each whole survey 2 seconds of processor time.
+- Speed. test/speed.sh times `add`, `sub`, `mul`, `div`, `sqrt`, `hypot`, the four calls on angles and `Ball.step` against a little plain arithmetic on the same machine, and fails if one takes two to three times as long as it does today, or the lanes three and a half. It also wants three million calls of `Ball.step` a second. test/demo.sh gives each whole survey 2 seconds of processor time.
 - The rest of the demo's physics, its command line and its drawing. Since no known putt gets stuck, demo/main.tests runs the real game with a rigged strike, and checks the card, the picture and the survey after the minute or a sail has called a putt off.

@@ -393,3 +393,9 @@ test "random values get the true vectors and angles" (seed: u32) {
   expect_true_angles(random_raw(edit rng), random_raw(edit rng))
   expect_true_angles(i32.wrap(rng.below(1 << 32)), i32.wrap(rng.below(1 << 32)))
 }
+
+test "README.md's ball is sent toward its cup" {
+  aim = angle_of(from_int(-20).sub(from_int(10)), from_int(60).sub(from_int(20)), :half_even)
+  (x, y) = vector(from_int(15), aim, :half_even)
+  expect "{aim}" == "126.869903564453125" and "{x}, {y}" == "-9, 12"
+}
