@@ -16,6 +16,10 @@ There are none. README.md gives the choices that SPEC.md leaves to the builder.
 10. I hit what I aim at. If I take the length and the angle of a vector that's at most 100 long, and make a vector from them, all rounded to the nearest, I'm back within one step on each axis.
 11. A whole turn more or less never changes a sine, a cosine or a vector.
 12. The calls on angles use no floats and never allocate, and their tables take 32 KB at most in all. On ordinary inputs, ten million of any one take about a second or less.
+13. A blend from a number to itself is that number, whatever the fraction.
+14. A blend never doubles back. With the same start, end and mode, a larger fraction never gives a smaller answer if the end is above the start, or a larger one if it's below.
+15. A blend is one answer under rule 1: the start plus the fraction times the gap, with nothing rounded or clamped on the way, even where the gap or the product wouldn't fit in a number.
+16. A blend takes about as long as the difference, the product and the sum that I'd write by hand.
 
 ## Other rules, all of the demo
 - The ball takes 128 steps a second, and the sails turn counterclockwise by one degree a step.
