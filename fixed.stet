@@ -116,6 +116,18 @@ pub inline fn from_ratio(numerator: i32, denominator: i32, rounding: Round) -> F
 // A quotient has room for one bit less than a product has, so it uses half of each bias.
 const spare_bits = fraction_bits - 1
 
+// The start plus the fraction times the gap from the start to the end. A fraction outside 0 to 1
+// carries on along the same line. Only the whole sum is rounded and clamped, so this is right even
+// where `sub` or `mul` would saturate.
+pub inline fn blend(start: Fixed, end: Fixed, fraction: Fixed, rounding: Round) -> Fixed {
+  offset = (Int(end.raw) - start.raw) * fraction.raw
+
+  // Adding the start could overflow an Int here, and couldn't bring the answer back into range.
+  if not (-(1 << 61) <= offset <= 1 << 61) { return end_toward(offset) }
+
+  saturate(drop_fraction(Int(start.raw) * scale + offset, rounding))
+}
+
 // The square root of a negative number is zero.
 pub inline fn Fixed.sqrt(self, rounding: Round) -> Fixed {
   claim result.raw == if @raw < 0 { 0 } else { exact.rounded_root(u64(@raw * 65536), rounding) }

@@ -215,6 +215,106 @@ test "random values get the plain version's answers" (seed: u32) {
   }
 }
 
+fn hundredths(count: i32) -> Fixed { from_ratio(count, 100, :half_even) }
+
+test "a blend goes its fraction of the way, and on past either end" {
+  // These are the start, the end, the fraction and the blend, in hundredths.
+  cases: List<(i32, i32, i32, i32)> = [
+    (1000, 2000, 0, 1000),
+    (1000, 2000, 25, 1250),
+    (1000, 2000, 100, 2000),
+    (2000, 1000, 25, 1750),
+    (-800, 800, 50, 0),
+    (-800, 800, 75, 400),
+    (35_000, 1000, 50, 18_000),
+    (1000, 2000, 150, 2500),
+    (1000, 2000, -50, 500),
+    (1000, 2000, -300, -2000),
+    (725, 725, -50, 725),
+    (725, 725, 100_000, 725),
+  ]
+
+  mode = each(Round.all)
+  for (start, end, fraction, expected) in cases {
+    expect blend(hundredths(start), hundredths(end), hundredths(fraction), mode)
+      == hundredths(expected)
+  }
+}
+
+fn blends(start: i32, end: i32, fraction: i32) -> List<i32> {
+  in_each_mode(mode => blend(of_raw(start), of_raw(end), of_raw(fraction), mode))
+}
+
+test blends {
+  65_536, 147_456, 21_845 => [92_842, 92_843, 92_842, 92_843, 92_842, 92_842, 92_842]
+  100, 105, 32_768        => [102, 103, 102, 103, 102, 103, 102]
+  100, 107, 32_768        => [103, 104, 103, 104, 103, 104, 104]
+  -100, -105, 32_768      => [-103, -102, -102, -103, -102, -103, -102]
+}
+
+// Rounding the product alone would go by its sign and its evenness, and not by the answer's.
+test "a blend is rounded as a whole" {
+  expect blends(105, 100, 32_768) == [102, 103, 102, 103, 102, 103, 102]
+  expect blends(-105, -100, 32_768) == [-103, -102, -102, -103, -102, -103, -102]
+  expect blends(101, 106, 32_768) == [103, 104, 103, 104, 103, 104, 104]
+  expect blends(2, -3, 32_768) == [-1, 0, 0, -1, 0, -1, 0]
+}
+
+test "a blend is right where its gap or its product wouldn't fit" {
+  mode = each(Round.all)
+  (low, high) = (from_int(-30_000), from_int(30_000))
+  expect blend(low, high, hundredths(50), mode) == zero
+  expect blend(high, low, hundredths(75), mode) == from_int(-15_000)
+  expect blend(low, from_int(-29_000), from_int(60), mode) == high
+  expect blend(lowest, highest, one, mode) == highest
+  expect blend(highest, lowest, one, mode) == lowest
+}
+
+test "a blend that doesn't fit saturates" {
+  mode = each(Round.all)
+  expect blend(zero, from_int(20_000), from_int(2), mode) == highest
+  expect blend(zero, from_int(20_000), from_int(-2), mode) == lowest
+
+  // The exact answer is half a raw unit over the top, so rounding up mustn't wrap it.
+  expect blend(highest.sub(epsilon), highest, hundredths(150), mode) == highest
+
+  // With the lowest fraction, the exact sums don't even fit in an Int.
+  expect blend(lowest, highest, lowest, mode) == lowest
+  expect blend(highest, lowest, lowest, mode) == highest
+  expect blend(lowest, highest, highest, mode) == highest
+  expect blend(highest, lowest, highest, mode) == lowest
+}
+
+// Any sum beyond an Int's range is far beyond a number's too.
+fn plain_blend(start: i32, end: i32, fraction: i32, rounding: Round) -> Fixed {
+  sum = i128(start) * 65_536 + i128(fraction) * (i128(end) - start)
+  plain_ratio(Int.of(sum) else return if sum < 0 { lowest } else { highest }, 1, 65_536, rounding)
+}
+
+fn expect_plain_blends(start: i32, end: i32, fraction: i32) {
+  for mode in Round.all {
+    expect blend(of_raw(start), of_raw(end), of_raw(fraction), mode)
+      == plain_blend(start, end, fraction, mode)
+  }
+}
+
+test "edge values get the plain version's blends" {
+  for start in extremes {
+    for end in edges {
+      for fraction in edges { expect_plain_blends(start, end, fraction) }
+    }
+  }
+}
+
+test "random values get the plain version's blends" (seed: u32) {
+  var rng = random.new(seed)
+  for _ in 0..50 {
+    (start, end) = (random_raw(edit rng), random_raw(edit rng))
+    expect_plain_blends(start, end, random_raw(edit rng))
+    expect_plain_blends(start, end, 32_768)  // Half of these are ties.
+  }
+}
+
 test "a sine or a cosine that a number can hold is the same in every mode" {
   mode = each(Round.all)
   for degrees in [30, 390, -330] { expect from_int(degrees).sin(mode) == of_raw(32_768) }
