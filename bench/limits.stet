@@ -16,6 +16,7 @@ table Load  | limit: F64 {
   div       | 4.5
   sqrt      | 7.5
   hypot     | 9.0
+  blend     | 2.5
   sin       | 19.0
   cos       | 19.0
   vector    | 26.0
@@ -26,6 +27,10 @@ table Load  | limit: F64 {
 
 // SPEC.md wants a few million steps in about a second, on any machine.
 const fewest_steps_a_second = 3_000_000.0
+
+// A blend should take about as long as a difference, a product and a sum. This is the most times as
+// long that it may take.
+const slowest_blend = 1.5
 
 data Operands { a: Fixed, b: Fixed, rounding: Round }
 
@@ -48,6 +53,14 @@ fn main() -> u8 {
       operands,
       all => chain(all, (a, b, rounding) => fixed.hypot(a, b, rounding)),
     )
+    bench.time("blend", operands, all => chain(all, (a, b, rounding) => {
+      fixed.blend(a, b, fraction_from(b), rounding)
+    }))
+
+    bench.time("blend_by_hand", operands, all => chain(all, (a, b, rounding) => {
+      a.add(b.sub(a).mul(fraction_from(b), rounding))
+    }))
+
     bench.time("sin", operands, all => chain(all, (a, _, rounding) => a.sin(rounding)))
     bench.time("cos", operands, all => chain(all, (a, _, rounding) => a.cos(rounding)))
     bench.time("vector", operands, all => chain(all, (a, b, rounding) => {
@@ -79,7 +92,12 @@ fn main() -> u8 {
     if is_slow { is_fast_enough = false }
   }
 
-  u8(not is_fast_enough)
+  times_by_hand = best_ns(report, "blend") / best_ns(report, "blend_by_hand")
+  Console.print(
+    "blend: {times_by_hand.to_fixed(2)} of {slowest_blend} times as long as one that's written by hand"
+  )
+
+  u8(not is_fast_enough or times_by_hand > slowest_blend)
 }
 
 // How many calls or steps a load's time is for.
@@ -116,6 +134,9 @@ fn any_operands(edit rng: random.Rng) -> Operands {
     rounding: Round.all[rng.below(Round.all.size)],
   }
 }
+
+// From 0 to just under 1, as most of a game's are.
+inline fn fraction_from(number: Fixed) -> Fixed { Fixed { raw: number.raw & 0xffff } }
 
 // Plays the putts as a player does, with a call of `Ball.step` for every step. Returns the steps.
 fn play_alone(lie: Ball) -> Int {
