@@ -45,6 +45,11 @@ pub spec fn quotient(a: Int, b: Int, rounding: Round) -> Int {
   if a > 0 { 2_147_483_647 } else if a < 0 { -2_147_483_648 } else { 0 }
 }
 
+// The raw value of start + fraction * (end - start).
+pub spec fn blended(start: Int, end: Int, fraction: Int, rounding: Round) -> Int {
+  clamped(rounded(start * 65536 + fraction * (end - start), 65536, rounding))
+}
+
 // The exact square root, rounded to a whole number.
 pub spec fn rounded_root(square: u64, rounding: Round) -> Int {
   below = Int(square.isqrt())

@@ -120,6 +120,8 @@ const spare_bits = fraction_bits - 1
 // carries on along the same line. Only the whole sum is rounded and clamped, so this is right even
 // where `sub` or `mul` would saturate.
 pub inline fn blend(start: Fixed, end: Fixed, fraction: Fixed, rounding: Round) -> Fixed {
+  claim result.raw == exact.blended(start.raw, end.raw, fraction.raw, rounding)
+
   offset = (Int(end.raw) - start.raw) * fraction.raw
 
   // Adding the start could overflow an Int here, and couldn't bring the answer back into range.

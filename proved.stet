@@ -3,7 +3,13 @@
 import ./fixed { Fixed }
 import ./slope
 
-pub fn every_operation(a: Fixed, b: Fixed, n: Int, rounding: Round) -> ([Fixed; 15], Int) {
+pub fn every_operation(
+  a: Fixed,
+  b: Fixed,
+  c: Fixed,
+  n: Int,
+  rounding: Round,
+) -> ([Fixed; 16], Int) {
   claim never panics
   claim terminates
   claim never allocates
@@ -20,6 +26,7 @@ pub fn every_operation(a: Fixed, b: Fixed, n: Int, rounding: Round) -> ([Fixed; 
     a.div(b, rounding),
     a.sqrt(rounding),
     fixed.hypot(a, b, rounding),
+    fixed.blend(a, b, c, rounding),
     a.sin(rounding),
     a.cos(rounding),
     x,
@@ -107,6 +114,49 @@ pub proof fn nothing_saturates_early(a: Fixed, b: Fixed, rounding: Round) {
   claim if is_saturated(a.div(b, rounding)) {
     size_of(a.raw * 65536) > 2_147_483_646 * size_of(b.raw)
   }
+}
+
+pub proof fn blends_to_the_same_number_stay_there(a: Fixed, fraction: Fixed, rounding: Round) {
+  claim fixed.blend(a, a, fraction, rounding) == a
+}
+
+pub proof fn blends_never_double_back(
+  start: Fixed,
+  end: Fixed,
+  smaller: Fixed,
+  larger: Fixed,
+  rounding: Round,
+) {
+  require smaller <= larger
+
+  spec earlier = fixed.blend(start, end, smaller, rounding)
+  spec later = fixed.blend(start, end, larger, rounding)
+
+  claim if end > start { later >= earlier }
+  claim if end < start { later <= earlier }
+}
+
+pub proof fn blends_arrive_without_overshooting(
+  start: Fixed,
+  end: Fixed,
+  fraction: Fixed,
+  rounding: Round,
+) {
+  claim fixed.blend(start, end, fixed.zero, rounding) == start
+  claim fixed.blend(start, end, fixed.one, rounding) == end
+  claim if fixed.zero <= fraction <= fixed.one {
+    min(start, end) <= fixed.blend(start, end, fraction, rounding) <= max(start, end)
+  }
+}
+
+// The truth is written here as a weighted mean, with no gap in it.
+pub proof fn blends_are_close(start: Fixed, end: Fixed, fraction: Fixed, rounding: Round) {
+  spec blend = fixed.blend(start, end, fraction, rounding)
+  spec error = blend.raw * 65536 - (start.raw * (65536 - fraction.raw) + end.raw * fraction.raw)
+
+  claim is_close(error, 65536, rounding)
+    or (blend == fixed.highest and error < 0)
+    or (blend == fixed.lowest and error > 0)
 }
 
 pub proof fn whole_turns_change_nothing(length: Fixed, a: Fixed, b: Fixed, rounding: Round) {
