@@ -46,6 +46,25 @@ The rounding is Stet's own `Round`:
 
 **Dividing by zero** gives `highest` for a positive number, `lowest` for a negative one, and zero for zero. **The root of a negative number** is zero.
 
+## Blends
+`blend(start, end, fraction, rounding)` gives start + fraction × (end − start), which is often called a lerp. It takes the **fraction third**, after both ends.
+
+```stet
+import games/fixed
+
+fn main() {
+  (camera, ball) = (fixed.from_int(10), fixed.from_int(20))
+  quarter = fixed.from_ratio(1, 4, :half_even)
+  Console.print("{fixed.blend(camera, ball, quarter, :half_even)}")             // 12.5
+  Console.print("{fixed.blend(ball, camera, quarter, :half_even)}")             // 17.5
+  Console.print("{fixed.blend(camera, ball, fixed.from_int(2), :half_even)}")   // 30
+}
+```
+
+A fraction outside 0 to 1 carries on along the same line. Angles blend as any other numbers do, so halfway from 350 to 10 is 180.
+
+Only the whole answer is rounded and clamped, so it can differ from `start.add(end.sub(start).mul(fraction, …))`. That rounds the product alone, which can be a step off, and it clamps the gap and the product. Halfway from -30000 to 30000, it gives about -13616 where `blend` gives 0.
+
 ## Angles
 An angle is an ordinary `Fixed`, in degrees. Zero points along positive x, and 90 along positive y. Any number is a valid angle, and a whole turn more or less changes nothing. This sends a ball toward a cup at a chosen speed:
 
@@ -117,6 +136,8 @@ These are from a 2.1 GHz Xeon with AVX-512.
 
 Ten million calls take about 0.45 s for `sin` or `cos`, 0.6 s for `vector` and 0.4 s for `angle_of`. About one direction in 35 is a close call for `angle_of`, and takes about three times as long.
 
+A `blend` takes about 5 ns, which is a little less than a `sub`, a `mul` and an `add` together.
+
 The arithmetic is tuned for results that seldom saturate, and is slower where many do. The survey plays 16 putts at once in a vector's lanes (demo/volley.stet), and hashes many stretches of their paths at once too (demo/fingerprint.stet). It takes about twice as long with only AVX2, and about 15 seconds as JavaScript, which has no vectors.
 
 ## What's proved
@@ -125,6 +146,13 @@ The arithmetic is tuned for results that seldom saturate, and is slower where ma
 - Without using those definitions, proved.stet shows that sums don't wrap, that no product, quotient or root has the wrong sign, and that a product or a quotient that hasn't saturated is less than a step from the truth, or at most half a step when it's rounded to the nearest. Neither saturates unless its true size is within two steps of 32768, or more.
 - None of those calls panics or loops forever. The compiler checks that they don't allocate in this package's own build, which doesn't cover JavaScript. To have that checked in your game, put `claim never allocates` on a function that calls them.
 - The five constants have their stated values, numbers compare by their values, and a number prints as its exact value, with no zeros at the end of a fraction.
+
+**A blend,** for all inputs and every rounding mode:
+- It's the exact start + fraction × (end − start), rounded once and clamped. Without using exact.stet, proved.stet shows that it's less than a step from the truth, or at most half a step when it's rounded to the nearest, unless it's at an end of the range and the truth is beyond that end.
+- A blend from a number to itself is that number, whatever the fraction.
+- It never doubles back. With the same start, end and mode, a larger fraction never gives a smaller answer if the end is above the start, or a larger one if it's below.
+- The fractions 0 and 1 give exactly the start and the end, and one between them never gives an answer outside those two.
+- It never panics, loops forever or allocates, with the same limits on the last as above.
 
 **The calls on angles,** for all inputs and every rounding mode:
 - A sine, a cosine or a part of a vector is the length times the package's own 94-place cosine or sine, rounded once and clamped. The length is 1 for `sin` and `cos`. A vector's angle is its angle from the nearest axis, as slope.stet finds it, moved to the right part of the circle and rounded once. **That those inner values lead to the true answers isn't proved.** It's checked, as the next section says.
@@ -157,5 +185,5 @@ Even the closest input has room for 95 times the error. The search for the close
 - A player's putts end by themselves, bounce off the sails and stay under the top speed. slow/rounds.sh plays two million random rounds, in which no ball is stuck or held back.
 - The same putt follows the same path. The compiler checks that a step can't read a clock or anything else outside, and tests compare a hash of every step of thousands of putts with a recorded one. Those include putts with each of the 360 timings.
 - The survey's choice of putts, its totals and its fingerprint are the same as from playing each putt alone, in whatever order its threads finish. As it runs, it also checks each stretch's starting point against the hash so far.
-- Speed. test/speed.sh times `add`, `sub`, `mul`, `div`, `sqrt`, `hypot`, the four calls on angles and `Ball.step` against a little plain arithmetic on the same machine, and fails if one takes two to three times as long as it does today, or the lanes three and a half. It also wants three million calls of `Ball.step` a second. test/demo.sh gives each whole survey 2 seconds of processor time.
+- Speed. test/speed.sh times `add`, `sub`, `mul`, `div`, `sqrt`, `hypot`, `blend`, the four calls on angles and `Ball.step` against a little plain arithmetic on the same machine, and fails if one takes two to three times as long as it does today, or the lanes three and a half. It also wants three million calls of `Ball.step` a second, and a `blend` that takes at most one and a half times as long as one that's written by hand. test/demo.sh gives each whole survey 2 seconds of processor time.
 - The rest of the demo's physics, its command line and its drawing. Since no known putt gets stuck, demo/main.tests runs the real game with a rigged strike, and checks the card, the picture and the survey after the minute or a sail has called a putt off.

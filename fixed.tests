@@ -499,3 +499,11 @@ test "README.md's ball is sent toward its cup" {
   (x, y) = vector(from_int(15), aim, :half_even)
   expect "{aim}" == "126.869903564453125" and "{x}, {y}" == "-9, 12"
 }
+
+test "README.md's camera is eased toward its ball" {
+  (camera, ball) = (from_int(10), from_int(20))
+  quarter = from_ratio(1, 4, :half_even)
+  expect "{blend(camera, ball, quarter, :half_even)}" == "12.5"
+  expect "{blend(ball, camera, quarter, :half_even)}" == "17.5"
+  expect "{blend(camera, ball, from_int(2), :half_even)}" == "30"
+}
