@@ -141,35 +141,43 @@ A `blend` takes about 5 ns, which is a little less than a `sub`, a `mul` and an 
 The arithmetic is tuned for results that seldom saturate, and is slower where many do. The survey plays 16 putts at once in a vector's lanes (demo/volley.stet), and hashes many stretches of their paths at once too (demo/fingerprint.stet). It takes about twice as long with only AVX2, and about 15 seconds as JavaScript, which has no vectors.
 
 ## What's proved
-**The package,** for all inputs and every rounding mode:
-- Each call in the first table gives the exact answer, rounded and clamped as described, with the outcomes given for a zero divisor and a negative root. exact.stet defines those answers. For the roots, that rests on a check of each entry in their table, which runs when the program is built.
-- Without using those definitions, proved.stet shows that sums don't wrap, that no product, quotient or root has the wrong sign, and that a product or a quotient that hasn't saturated is less than a step from the truth, or at most half a step when it's rounded to the nearest. Neither saturates unless its true size is within two steps of 32768, or more.
-- None of those calls panics or loops forever. The compiler checks that they don't allocate in this package's own build, which doesn't cover JavaScript. To have that checked in your game, put `claim never allocates` on a function that calls them.
+What's said here of the package holds for all inputs and every rounding mode.
+
+**No call** in the two tables of calls panics, loops forever or allocates, and nor does `blend`. Allocation is only checked in this package's own build, and not for JavaScript. To have it checked in your game, put `claim never allocates` on a function that makes those calls.
+
+**The arithmetic:**
+- Each call in the first table gives the exact answer, rounded and clamped as described, with the outcomes given for a zero divisor and a negative root. exact.stet defines those answers. For the roots, the proof rests on a check of each entry in their table, which runs when the program is built.
+- In case exact.stet has a mistake, proved.stet states some rules without it. Sums don't wrap, and no product, quotient or root has the wrong sign. A product or a quotient only saturates if its true size is within two steps of 32768, or more. Otherwise it's less than a step from the truth, or at most half a step when it's rounded to the nearest.
 - The five constants have their stated values, numbers compare by their values, and a number prints as its exact value, with no zeros at the end of a fraction.
 
-**A blend,** for all inputs and every rounding mode:
-- It's the exact start + fraction × (end − start), rounded once and clamped. Without using exact.stet, proved.stet shows that it's less than a step from the truth, or at most half a step when it's rounded to the nearest, unless it's at an end of the range and the truth is beyond that end.
+**A blend:**
+- It's the exact start + fraction × (end − start), rounded once and clamped.
+- Unless the truth is out of range, it's less than a step from it, or at most half a step when it's rounded to the nearest. This too is stated without exact.stet.
 - A blend from a number to itself is that number, whatever the fraction.
 - It never doubles back. With the same start, end and mode, a larger fraction never gives a smaller answer if the end is above the start, or a larger one if it's below.
 - The fractions 0 and 1 give exactly the start and the end, and one between them never gives an answer outside those two.
-- It never panics, loops forever or allocates, with the same limits on the last as above.
 
-**The calls on angles,** for all inputs and every rounding mode:
-- A sine, a cosine or a part of a vector is the length times the package's own 94-place cosine or sine, rounded once and clamped. The length is 1 for `sin` and `cos`. A vector's angle is its angle from the nearest axis, as slope.stet finds it, moved to the right part of the circle and rounded once. **That those inner values lead to the true answers isn't proved.** It's checked, as the next section says.
-- A whole turn more or less never changes a sine, a cosine or a vector. A length of zero gives (0, 0), a length of 1 gives the cosine and the sine, and a negative length gives the opposite vector, with `:floor` and `:ceiling` swapped.
+**The calls on angles:**
+- Each works from a finer value of its own, such as a sine with 94 binary places, and rounds and clamps just once. **That this gives the true answer isn't proved.** It's checked, as the next section says.
+- Two angles that are a whole number of turns apart give the same sine, cosine and vector.
+- A length of zero gives (0, 0), a length of 1 gives the cosine and the sine, and a negative length gives the opposite vector, with `:floor` and `:ceiling` swapped.
 - Only a vector's direction matters to its angle: multiplying both parts by a positive whole number doesn't change it. The axes, the diagonals and (0, 0) have their exact angles.
-- None of them panics, loops forever or allocates, with the same limits on the last as above.
+
+These rules don't cover an `add` or a `mul` of yours that saturates, since that changes the direction. An angle that you keep adding to sticks just under 32768, so take off 360 after each turn.
 
 **The demo's ball,** which counts as a point, from any start, including one that `Ball.in_motion` makes:
 - Its speed is at most 36 tiles a second on each axis, even after a sail has batted it. That's because each step holds it to that limit.
 - It's never on a wall of the plan in demo/course.stet, and no step passes over one. A step goes across and then up or down, so a straight line between its ends can clip a corner, by 0.07 of a tile in the worst putt that's known.
-- It can't get past a sail without touching it. Once it touches, a bounce should turn it away, but that isn't proved. Instead the rule is checked on every step, and a ball that would meet a sail's center line stays where it was, and is stuck. Any other step that goes under the sails, even in passing, is proved to start and end between the same two.
+- It never passes through a sail: a step that goes under the sails, even in passing, starts and ends between the same two. That's checked on every step, and a ball that would break the rule stays where it was, and is stuck. That a bounce turns it away in time is only tested.
 - Every putt ends within 7,680 steps, which is a minute. That too is checked on every step, and doesn't follow from friction.
-- A ball only gets stuck after that minute, or while it touches a sail. A step of a rolling ball never panics or allocates.
+- A ball only gets stuck after that minute, or while it touches a sail, which means that it's within half a tile of the sail's center line.
+- A step of a rolling ball never panics or allocates.
 
-**A round,** of any putts, leaves the ball exactly where it would be if each stuck putt were left out, and either stopped or holed. A ball that's been put back is at rest, and any putt sets it off just as it would have before the stuck one. That doesn't cover what's printed, or a round that panics or is interrupted while it's watched.
+**A round,** of any putts, leaves the ball either stopped or holed, exactly where it would be if each stuck putt were left out. A ball that's been put back is at rest, and any putt sets it off just as it would have before the stuck one. That doesn't cover what's printed, or a round that panics or is interrupted while it's watched.
 
-**The survey's lanes** (`Volley.play`) always finish, and give each putt exactly the positions, velocities, number of steps and outcome that a `Ball` would, from any lie and with any timing. That covers their wrapping arithmetic, their estimates of speed, and their rough tests for walls, sails and the cup. It doesn't cover a call that panics. The proofs about sails and lanes rest on checks of the tables of directions and patches, which run when the program is built.
+**The survey's lanes** (`Volley.play`), which play 16 putts at once, always finish. They give each putt exactly the positions, velocities, number of steps and outcome that it would have alone, from any spot and with the sails at any angle. That doesn't cover a call that panics.
+
+The proofs about sails and lanes rest on checks of the demo's tables, which run when the program is built.
 
 ## What's checked on every input that could matter
 test/every_angle.sh covers the rest of the angles' exactness, in about 40 seconds of processor time, and the gate runs it. It compares the package with a model in 200-place big integers, check/truth.stet.
