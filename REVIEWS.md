@@ -19,3 +19,31 @@ Both follow the rules, so neither is a bug.
 - **Allocation is only checked in the package's own build,** and never for JavaScript. README.md's remedy, a `claim never allocates` in the game, was checked and passed in a fresh project. Is it enough to leave that to each author?
 
 The gap at a wall's corner was tried too. In a million rounds of hard putts, the deepest clip was 0.062 of a tile, which is within README.md's figure, and NOTES.md's rule 6 allows it.
+
+## 2027-01-06, of f1ea0ae
+**No bug was found.** This review looked where the one above didn't.
+
+### What was tried
+- **Calls that the compiler can simplify.** 530 small loops each made one call with its mode written out, most with a constant or a repeated argument too, such as a divisor of 0, -`epsilon` or `lowest`. On 20,011 edge and random inputs, they matched a model in Python's decimals and mpmath, in plain, `--dev`, `--min`, `--no-avx512` and WebAssembly (`wasm32-wasip1`) builds. So did constants that were worked out from 300 of those inputs as the program was built.
+- **A console with no floats and no heap.** Every call was released as a freestanding C library, from a fresh project that claims it never panics, hangs or allocates. Its 2.4 million answers matched the model. It links no allocator, and the calls' machine code has no floating-point instruction.
+- **Shipping.** `stet release` passes here, and `stet prove deps` in a project that adds the package. slow/roots.sh finds no wrong root.
+- **Order and printing.** All 65,536 fractions, at each end of the range and on each side of zero, sorted and printed exactly, and stayed distinct in a Set.
+- **The demo, against a copy of its physics in Python.** 5,000 rounds with 34,939 putts gave the same cards, and the same trails and ball in the picture, in the four native builds. So did the 300 that were played as JavaScript.
+- **Getting stuck in a long round.** None of 15 million putts did, in rounds of up to 200 that favored soft putts, the axes and the diagonals. The longest took 2,686 steps.
+- **The survey on other builds and under load.** Three lies gave their recorded answers in the four native builds, on one core and under valgrind. So did 240 surveys from the tee, run 24 at a time.
+- **Watching in a real terminal.** `--watch` draws cleanly at 80 by 24. It scrolls or garbles in a window that's under 72 by 18, which is too small for the picture and its cursor.
+
+No ARM build was tried, since nothing at hand runs one. The demo can't be built for `wasm32-wasip1`, which has no tasks.
+
+### A gap, for the owner to decide
+- **As JavaScript, the calls on angles are slow, and they and `div` allocate.** These are for ten million calls with `:half_even`, on random numbers between -256 and 256. JavaScript and WebAssembly ran in node 22.
+
+  | Call | Native | WebAssembly | JavaScript | Garbage collections in JavaScript |
+  |-|-|-|-|-|
+  | `sin` | 0.5 s | 1.1 to 1.7 s | 27 to 40 s | 12,287 |
+  | `vector` | 0.7 s | 1.7 to 2.2 s | 37 to 45 s | 13,343 |
+  | `angle_of` | 0.3 s | 0.5 s | 3.2 to 3.5 s | 1,585 |
+
+  The answers were the same. `div` caused 803 collections, where `add`, `mul`, `sqrt`, `hypot` and `blend` caused 10 or fewer. So a JavaScript game that calls `vector` for 5,000 objects spends about 20 ms on that, which is more than a frame.
+
+  NOTES.md's rules 4 and 12 say that nothing allocates and that those calls take about a second, and they name no target. This isn't counted as a bug, since SPEC.md is about a console with no floats, and README.md leaves JavaScript out of its promise on allocation. But README.md only warns of the survey's speed there. Are those rules meant for native builds alone?
