@@ -384,6 +384,20 @@ fn a_turn_from(angle: Fixed) -> Fixed {
   angle.add(from_int(if angle < zero { 360 } else { -360 }))
 }
 
+// Ten minutes of a game that takes 128 steps a second.
+fn after_ten_minutes(spin: Fixed) -> Fixed {
+  var angle = zero
+  for _ in 0..76_800 { angle = angle.add(spin) }
+  angle
+}
+
+test "a windmill is still turning after ten minutes" {
+  expect after_ten_minutes(one).sin(:half_even) == of_raw(56_756)
+  expect after_ten_minutes(one) == from_int(120)
+  expect after_ten_minutes(one.neg()) == from_int(-120)
+  expect after_ten_minutes(of_raw(23_592_959)) == of_raw(-76_800)
+}
+
 fn angles(x: i32, y: i32) -> List<i32> {
   in_each_mode(mode => angle_of(of_raw(x), of_raw(y), mode))
 }
