@@ -166,6 +166,25 @@ pub proof fn whole_turns_change_nothing(length: Fixed, a: Fixed, b: Fixed, round
   claim fixed.vector(length, a, rounding) == fixed.vector(length, b, rounding)
 }
 
+// A game that adds one of the spins to its angle in each step, for any number of steps. It ends up
+// pointing exactly where their unlimited sum does.
+pub fn angles_keep_turning(start: Fixed, spins: [Fixed]) -> Fixed {
+  require -180 * 65536 < start.raw <= 180 * 65536
+  require spins.all(spin => -360 * 65536 <= spin.raw <= 360 * 65536)
+
+  claim (start.raw + spins.sum(spin => spin.raw) - result.raw) % (360 * 65536) == 0
+  claim -180 * 65536 < result.raw <= 180 * 65536
+
+  var angle = start
+  for step, spin in spins {
+    invariant (start.raw + spins[..step].sum(done => done.raw) - angle.raw) % (360 * 65536) == 0
+
+    angle = angle.add(spin)
+  }
+
+  angle
+}
+
 pub proof fn lengths_of_zero_and_one(angle: Fixed, rounding: Round) {
   claim fixed.vector(fixed.zero, angle, rounding) == (fixed.zero, fixed.zero)
   claim fixed.vector(fixed.one, angle, rounding) == (angle.cos(rounding), angle.sin(rounding))
