@@ -20,6 +20,8 @@ There are none. README.md gives the choices that SPEC.md leaves to the builder.
 14. A blend never doubles back. With the same start, end and mode, a larger fraction never gives a smaller answer if the end is above the start, or a larger one if it's below.
 15. A blend is one answer under rule 1: the start plus the fraction times the gap, with nothing rounded or clamped on the way, even where the gap or the product wouldn't fit in a number.
 16. A blend takes about as long as the difference, the product and the sum that I'd write by hand.
+17. Bringing an angle back within a turn changes it by a whole number of turns, and always leaves it above -180 and at most 180. So its sine, its cosine and any vector along it stay the same, in every mode.
+18. An angle that's within that range keeps turning for as long as I play, and never drifts, if I add up to a whole turn either way in each step, and bring it back each time.
 
 ## Other rules, all of the demo
 - The ball takes 128 steps a second, and the sails turn counterclockwise by one degree a step.

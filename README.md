@@ -88,10 +88,28 @@ fn main() {
 | `angle.sin(rounding)`, `angle.cos(rounding)` | A sine or a cosine |
 | `vector(length, angle, rounding)` | The pair `(x, y)`, with **x first**. They're the length times the true cosine and the true sine, each rounded once and clamped by itself. A negative length points the opposite way |
 | `angle_of(x, y, rounding)` | A vector's angle. It takes **x first**, unlike C's `atan2`. The true angle is above -180 and at most 180, but rounding can give -180. The angle of (0, 0) is 0 |
+| `angle.wrap_angle()` | The angle with the same direction that's above -180 and at most 180, so -180 gives 180. It never needs rounding |
 
 These are exact too, however close the true answer lies to where the rounding turns. Use `vector` and not `length.mul(angle.sin(…), …)`, which rounds twice, and can be 500 steps off at a length of 1000. If you take the `hypot` and the `angle_of` a vector that's at most 100 long, and make a `vector` from them, all rounded to the nearest, you're back within one step on each axis.
 
 They use no floats and never allocate. Their constant tables take 7,972 bytes in all: 5,920 for sines and cosines, and 2,052 for `angle_of`, which uses both.
+
+### Keeping an angle turning
+An angle that you keep adding to sticks at the end of the range, as any sum does. So bring it back with `wrap_angle` after each `add`. Then it turns for as long as you play, and never drifts, if it starts above -180 and at most 180, and each step adds up to a whole turn either way.
+
+```stet
+import games/fixed
+
+fn main() {
+  var sails = fixed.zero
+  for _ in 0..10 * 60 * 128 {  // ten minutes, at 128 steps a second
+    sails = sails.add(fixed.one).wrap_angle()
+  }
+
+  Console.print("{sails}")                   // 120
+  Console.print("{sails.sin(:half_even)}")   // 0.86602783203125
+}
+```
 
 ## Crazy golf
     stet build demo/main.stet -o tmp/golf
@@ -158,12 +176,14 @@ What's said here of the package holds for all inputs and every rounding mode.
 - The fractions 0 and 1 give exactly the start and the end, and one between them never gives an answer outside those two.
 
 **The calls on angles:**
-- Each works from a finer value of its own, such as a sine with 94 binary places, and rounds and clamps just once. **That this gives the true answer isn't proved.** It's checked, as the next section says.
+- `sin`, `cos`, `vector` and `angle_of` each work from a finer value of their own, such as a sine with 94 binary places, and round and clamp just once. **That this gives the true answer isn't proved.** It's checked, as the next section says.
 - Two angles that are a whole number of turns apart give the same sine, cosine and vector.
+- `wrap_angle` changes an angle by a whole number of turns, and leaves it above -180 and at most 180. Its sine, its cosine and any vector along it stay the same.
+- An angle in that range never sticks or drifts, if each step adds up to a whole turn either way and then calls `wrap_angle`. After any number of steps, it points exactly where the unlimited sum does.
 - A length of zero gives (0, 0), a length of 1 gives the cosine and the sine, and a negative length gives the opposite vector, with `:floor` and `:ceiling` swapped.
 - Only a vector's direction matters to its angle: multiplying both parts by a positive whole number doesn't change it. The axes, the diagonals and (0, 0) have their exact angles.
 
-These rules don't cover an `add` or a `mul` of yours that saturates, since that changes the direction. An angle that you keep adding to sticks just under 32768, so take off 360 after each turn.
+These rules don't cover an `add` or a `mul` of yours that saturates, since that changes the direction. `wrap_angle` can't undo that.
 
 **The demo's ball,** which counts as a point, from any start, including one that `Ball.in_motion` makes:
 - Its speed is at most 36 tiles a second on each axis, even after a sail has batted it. That's because each step holds it to that limit.

@@ -149,6 +149,17 @@ pub inline fn hypot(x: Fixed, y: Fixed, rounding: Round) -> Fixed {
   saturate(root.of(Int(square), rounding))
 }
 
+// The angle with the same direction that's above -180 and at most 180. Call it after each `add` to
+// an angle that keeps turning, which would otherwise stick at the end of the range.
+pub fn Fixed.wrap_angle(self) -> Fixed {
+  claim (@raw - result.raw) % (360 * 65536) == 0
+  claim -180 * 65536 < result.raw <= 180 * 65536
+
+  Fixed { raw: i32(half_turn - (half_turn - Int(@raw)).floor_mod(2 * half_turn)) }
+}
+
+const half_turn = 180 * scale
+
 // An angle is in degrees, and any number is a valid one.
 pub fn Fixed.sin(self, rounding: Round) -> Fixed {
   claim result.raw == exact.part(65536, circle.point_at(exact.within_turn(@raw)).y, rounding)

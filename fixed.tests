@@ -384,10 +384,47 @@ fn a_turn_from(angle: Fixed) -> Fixed {
   angle.add(from_int(if angle < zero { 360 } else { -360 }))
 }
 
+test "an angle is brought back to above -180 and at most 180" {
+  // These are the angle and the answer, in hundredths.
+  cases: List<(i32, i32)> = [
+    (0, 0),
+    (4550, 4550),
+    (-17_900, -17_900),
+    (18_000, 18_000),
+    (19_000, -17_000),
+    (-19_000, 17_000),
+    (35_025, -975),
+    (-34_000, 2000),
+    (36_000, 0),
+    (-36_000, 0),
+    (72_000, 0),
+    (-18_000, 18_000),
+    (54_000, 18_000),
+    (-54_000, 18_000),
+    (3_249_000, 9000),
+  ]
+
+  for (angle, expected) in cases {
+    expect hundredths(angle).wrap_angle() == hundredths(expected)
+  }
+}
+
+fn wrapped(raw: i32) -> i32 { of_raw(raw).wrap_angle().raw }
+
+test wrapped {
+  -1              => -1
+  11_796_481      => -11_796_479
+  -11_796_481     => 11_796_479
+  i32.max_value() => 524_287
+  i32.min_value() => -524_288
+}
+
+test "a sum of angles still saturates" { expect from_int(32_490).add(from_int(360)) == highest }
+
 // Ten minutes of a game that takes 128 steps a second.
 fn after_ten_minutes(spin: Fixed) -> Fixed {
   var angle = zero
-  for _ in 0..76_800 { angle = angle.add(spin) }
+  for _ in 0..76_800 { angle = angle.add(spin).wrap_angle() }
   angle
 }
 
@@ -512,6 +549,11 @@ test "README.md's ball is sent toward its cup" {
   aim = angle_of(from_int(-20).sub(from_int(10)), from_int(60).sub(from_int(20)), :half_even)
   (x, y) = vector(from_int(15), aim, :half_even)
   expect "{aim}" == "126.869903564453125" and "{x}, {y}" == "-9, 12"
+}
+
+test "README.md's sails keep turning" {
+  sails = after_ten_minutes(one)
+  expect "{sails}" == "120" and "{sails.sin(:half_even)}" == "0.86602783203125"
 }
 
 test "README.md's camera is eased toward its ball" {

@@ -9,7 +9,7 @@ pub fn every_operation(
   c: Fixed,
   n: Int,
   rounding: Round,
-) -> ([Fixed; 16], Int) {
+) -> ([Fixed; 17], Int) {
   claim never panics
   claim terminates
   claim never allocates
@@ -27,6 +27,7 @@ pub fn every_operation(
     a.sqrt(rounding),
     fixed.hypot(a, b, rounding),
     fixed.blend(a, b, c, rounding),
+    a.wrap_angle(),
     a.sin(rounding),
     a.cos(rounding),
     x,
@@ -166,8 +167,16 @@ pub proof fn whole_turns_change_nothing(length: Fixed, a: Fixed, b: Fixed, round
   claim fixed.vector(length, a, rounding) == fixed.vector(length, b, rounding)
 }
 
-// A game that adds one of the spins to its angle in each step, for any number of steps. It ends up
-// pointing exactly where their unlimited sum does.
+pub proof fn wrapping_keeps_the_direction(length: Fixed, angle: Fixed, rounding: Round) {
+  spec wrapped = angle.wrap_angle()
+
+  claim wrapped.sin(rounding) == angle.sin(rounding)
+  claim wrapped.cos(rounding) == angle.cos(rounding)
+  claim fixed.vector(length, wrapped, rounding) == fixed.vector(length, angle, rounding)
+}
+
+// A game that adds one of the spins to its angle in each step and brings it back, for any number of
+// steps. It ends up pointing exactly where the unlimited sum does.
 pub fn angles_keep_turning(start: Fixed, spins: [Fixed]) -> Fixed {
   require -180 * 65536 < start.raw <= 180 * 65536
   require spins.all(spin => -360 * 65536 <= spin.raw <= 360 * 65536)
@@ -179,7 +188,7 @@ pub fn angles_keep_turning(start: Fixed, spins: [Fixed]) -> Fixed {
   for step, spin in spins {
     invariant (start.raw + spins[..step].sum(done => done.raw) - angle.raw) % (360 * 65536) == 0
 
-    angle = angle.add(spin)
+    angle = angle.add(spin).wrap_angle()
   }
 
   angle
