@@ -152,7 +152,7 @@ These are from a 2.1 GHz Xeon with AVX-512.
 | The survey from the tee, which is 15.5 million steps | 0.06 s on four cores | 10 MB |
 | The same with `STET_CORES=1` | 0.16 s | 3 MB |
 
-Ten million calls take about 0.45 s for `sin` or `cos`, 0.6 s for `vector` and 0.4 s for `angle_of`. About one direction in 35 is a close call for `angle_of`, and takes about three times as long.
+Ten million calls take about 0.45 s for `sin` or `cos`, 0.6 s for `vector`, 0.4 s for `angle_of` and 0.08 s for `wrap_angle`. About one direction in 35 is a close call for `angle_of`, and takes about three times as long.
 
 A `blend` takes about 5 ns, which is a little less than a `sub`, a `mul` and an `add` together.
 
@@ -213,5 +213,5 @@ Even the closest input has room for 95 times the error. The search for the close
 - A player's putts end by themselves, bounce off the sails and stay under the top speed. slow/rounds.sh plays two million random rounds, in which no ball is stuck or held back.
 - The same putt follows the same path. The compiler checks that a step can't read a clock or anything else outside, and tests compare a hash of every step of thousands of putts with a recorded one. Those include putts with each of the 360 timings.
 - The survey's choice of putts, its totals and its fingerprint are the same as from playing each putt alone, in whatever order its threads finish. As it runs, it also checks each stretch's starting point against the hash so far.
-- Speed. test/speed.sh times `add`, `sub`, `mul`, `div`, `sqrt`, `hypot`, `blend`, the four calls on angles and `Ball.step` against a little plain arithmetic on the same machine, and fails if one takes two to three times as long as it does today, or the lanes three and a half. It also wants three million calls of `Ball.step` a second, and a `blend` that takes at most one and a half times as long as one that's written by hand. test/demo.sh gives each whole survey 2 seconds of processor time.
+- Speed. test/speed.sh times `add`, `sub`, `mul`, `div`, `sqrt`, `hypot`, `blend`, the five calls on angles and `Ball.step` against a little plain arithmetic on the same machine, and fails if one takes two to three times as long as it does today, or the lanes three and a half. It also wants three million calls of `Ball.step` a second, and a `blend` that takes at most one and a half times as long as one that's written by hand. test/demo.sh gives each whole survey 2 seconds of processor time.
 - The rest of the demo's physics, its command line and its drawing. Since no known putt gets stuck, demo/main.tests runs the real game with a rigged strike, and checks the card, the picture and the survey after the minute or a sail has called a putt off.

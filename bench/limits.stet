@@ -9,20 +9,21 @@ import /demo/volley { Volley, lanes }
 
 // The most yardsticks that one call or step may take, which is about twice what was measured. The
 // survey's lanes get more room, since they take twice as long without AVX-512.
-table Load  | limit: F64 {
-  add       | 1.0
-  sub       | 1.0
-  mul       | 2.2
-  div       | 4.5
-  sqrt      | 7.5
-  hypot     | 9.0
-  blend     | 2.5
-  sin       | 19.0
-  cos       | 19.0
-  vector    | 26.0
-  angle_of  | 16.0
-  ball_step | 26.0
-  lane_step | 8.0
+table Load   | limit: F64 {
+  add        | 1.0
+  sub        | 1.0
+  mul        | 2.2
+  div        | 4.5
+  sqrt       | 7.5
+  hypot      | 9.0
+  blend      | 2.5
+  wrap_angle | 4.0
+  sin        | 19.0
+  cos        | 19.0
+  vector     | 26.0
+  angle_of   | 16.0
+  ball_step  | 26.0
+  lane_step  | 8.0
 }
 
 // SPEC.md wants a few million steps in about a second, on any machine.
@@ -61,6 +62,7 @@ fn main() -> u8 {
       a.add(b.sub(a).mul(fraction_from(b), rounding))
     }))
 
+    bench.time("wrap_angle", operands, all => chain(all, (a, _, _) => a.wrap_angle()))
     bench.time("sin", operands, all => chain(all, (a, _, rounding) => a.sin(rounding)))
     bench.time("cos", operands, all => chain(all, (a, _, rounding) => a.cos(rounding)))
     bench.time("vector", operands, all => chain(all, (a, b, rounding) => {
