@@ -1,0 +1,3 @@
+#!/bin/sh
+# Fails if the rules on allocation don't say that they're for native builds.
+! grep -n 'allocat' NOTES.md | grep -v 'native'
