@@ -4,22 +4,24 @@
 There are none. README.md gives the choices that SPEC.md leaves to the builder.
 
 ## Rules that must always hold
+The rules on speed and allocation are for native builds, which are machine code. All the other rules are for every build, even one as a script.
+
 1. Every answer is the exact one, rounded once in the way that I asked and then clamped to the range. That goes for negative numbers and ties too.
 2. A number that gets too big sticks at the end of the range. It never wraps around or changes its sign.
 3. No numbers can crash or hang my game, not even a division by zero or the root of a negative number.
-4. The arithmetic never allocates.
+4. In a native build, the arithmetic never allocates.
 5. The same putt always follows the same path, bit for bit.
 6. The ball never goes through a wall or a sail, and every putt comes to an end. The ball is a point that goes across and then up or down in each step, and this rule is about that path. So clipping a wall's corner, on a straight line between two positions, isn't a bounce.
-7. A few million steps of the ball take about a second.
+7. In a native build, a few million steps of the ball take about a second.
 8. A stuck putt costs me that one stroke and nothing else. The rest of my round goes exactly as if I hadn't played it.
 9. Every sine, cosine, part of a vector and angle is the exact one, rounded once in the way that I asked and then clamped, however close it lies to where the rounding turns.
 10. I hit what I aim at. If I take the length and the angle of a vector that's at most 100 long, and make a vector from them, all rounded to the nearest, I'm back within one step on each axis.
 11. A whole turn more or less never changes a sine, a cosine or a vector.
-12. The calls on angles use no floats and never allocate, and their tables take 32 KB at most in all. On ordinary inputs, ten million of any one take about a second or less.
+12. The calls on angles use no floats, and their tables take 32 KB at most in all. In a native build, they never allocate, and on ordinary inputs ten million of any one take about a second or less.
 13. A blend from a number to itself is that number, whatever the fraction.
 14. A blend never doubles back. With the same start, end and mode, a larger fraction never gives a smaller answer if the end is above the start, or a larger one if it's below.
 15. A blend is one answer under rule 1: the start plus the fraction times the gap, with nothing rounded or clamped on the way, even where the gap or the product wouldn't fit in a number.
-16. A blend takes about as long as the difference, the product and the sum that I'd write by hand.
+16. In a native build, a blend takes about as long as the difference, the product and the sum that I'd write by hand.
 17. Bringing an angle back within a turn changes it by a whole number of turns, and always leaves it above -180 and at most 180. So its sine, its cosine and any vector along it stay the same, in every mode.
 18. An angle that's within that range keeps turning for as long as I play, and never drifts, if I add up to a whole turn either way in each step, and bring it back each time.
 

@@ -3,6 +3,8 @@
 
 A `Fixed` has 16 bits on each side of the binary point, so it runs from -32768 to just under 32768 in steps of 1/65536. Every result is the exact answer, rounded once in the way that you select, and then clamped to that range.
 
+The answers are the same in every build. What's said here of speed and allocation is for native builds, which are machine code, and not for WebAssembly or JavaScript. If your game is built as JavaScript, see [As a script](#as-a-script).
+
 Add the package with `stet add PATH/TO/THIS/FOLDER games/fixed`, and then:
 
 ```stet
@@ -30,7 +32,7 @@ fn main() {
 | `zero`, `one`, `epsilon`, `lowest`, `highest` | Constants. `epsilon` is one step |
 | `a.raw`, `Fixed { raw }` | The i32 that counts steps, to save or send |
 
-Numbers compare with `==` and `<`, and `"{a}"` prints the exact value. Printing is the only thing that allocates. The roots use no floats, and get their first digit from a constant table of 16 KB.
+Numbers compare with `==` and `<`, and `"{a}"` prints the exact value. In a native build, printing is the only thing that allocates. The roots use no floats, and get their first digit from a constant table of 16 KB.
 
 The rounding is Stet's own `Round`:
 
@@ -92,7 +94,7 @@ fn main() {
 
 These are exact too, however close the true answer lies to where the rounding turns. Use `vector` and not `length.mul(angle.sin(…), …)`, which rounds twice, and can be 500 steps off at a length of 1000. If you take the `hypot` and the `angle_of` a vector that's at most 100 long, and make a `vector` from them, all rounded to the nearest, you're back within one step on each axis.
 
-They use no floats and never allocate. Their constant tables take 7,972 bytes in all: 5,920 for sines and cosines, and 2,052 for `angle_of`, which uses both.
+They use no floats. In a native build they never allocate, and their constant tables take 7,972 bytes in all: 5,920 for sines and cosines, and 2,052 for `angle_of`, which uses both.
 
 ### Keeping an angle turning
 An angle that you keep adding to sticks at the end of the range, as any sum does. So bring it back with `wrap_angle` after each `add`. Then it turns for as long as you play, and never drifts, if it starts above -180 and at most 180, and each step adds up to a whole turn either way.
@@ -143,7 +145,7 @@ A putt is called off if the ball is still rolling after a minute, or is about to
 Putt 1 (351,68,0) drops into the cup after 1140 steps.
 ```
 
-## Speed
+## Speed of native builds
 These are from a 2.1 GHz Xeon with AVX-512.
 
 | Load | Time | Memory |
@@ -156,12 +158,36 @@ Ten million calls take about 0.45 s for `sin` or `cos`, 0.6 s for `vector`, 0.4 
 
 A `blend` takes about 5 ns, which is a little less than a `sub`, a `mul` and an `add` together.
 
-The arithmetic is tuned for results that seldom saturate, and is slower where many do. The survey plays 16 putts at once in a vector's lanes (demo/volley.stet), and hashes many stretches of their paths at once too (demo/fingerprint.stet). It takes about twice as long with only AVX2, and about 15 seconds as JavaScript, which has no vectors.
+The arithmetic is tuned for results that seldom saturate, and is slower where many do. The survey plays 16 putts at once in a vector's lanes (demo/volley.stet), and hashes many stretches of their paths at once too (demo/fingerprint.stet). It takes about twice as long with only AVX2.
+
+## As a script
+Built as JavaScript (`stet build --js`), the package gives the same answers, but it allocates, and it's slower. These times are from node 22.
+
+| Call | Ten million take about | Times as long as in a native build |
+|-|-|-|
+| `sin`, `cos` | 20 to 40 s | 60 to 80 |
+| `vector` | 30 to 55 s | 60 to 90 |
+| `angle_of` | 3 s | about 10 |
+| `wrap_angle` | 0.6 s | about 10 |
+
+So 5,000 calls of `vector` can take longer than a frame.
+
+**Any call that gives a `Fixed` can allocate,** even `add` or `wrap_angle`, since a `Fixed` is a small object there. These calls also allocate big integers, which cost much more:
+
+| Call | When |
+|-|-|
+| `sin`, `cos`, `vector` | Always. A million calls cause over a thousand garbage collections |
+| `angle_of` | Nearly always. A million calls cause about 200 |
+| `div`, `from_ratio` | If the dividend's size is 64 or more, or the numerator's is about four million or more |
+| `hypot` | If the length is over about 1,448 |
+| `mul`, `blend`, `from_int` | Only if the true answer is far out of range |
+
+The demo's ball allocates too, and takes about nine times as long for each step. The survey takes about 15 seconds, since JavaScript has no vectors.
 
 ## What's proved
 What's said here of the package holds for all inputs and every rounding mode.
 
-**No call** in the two tables of calls panics, loops forever or allocates, and nor does `blend`. Allocation is only checked in this package's own build, and not for JavaScript. To have it checked in your game, put `claim never allocates` on a function that makes those calls.
+**No call** in the two tables of calls panics or loops forever, and nor does `blend`. In a native build, none of them allocates, though that's only checked in this package's own build. To have it checked in your game's native build, put `claim never allocates` on a function that makes those calls. A script's build doesn't check that claim.
 
 **The arithmetic:**
 - Each call in the first table gives the exact answer, rounded and clamped as described, with the outcomes given for a zero divisor and a negative root. exact.stet defines those answers. For the roots, the proof rests on a check of each entry in their table, which runs when the program is built.
@@ -191,7 +217,7 @@ These rules don't cover an `add` or a `mul` of yours that saturates, since that 
 - It never passes through a sail: a step that goes under the sails, even in passing, starts and ends between the same two. That's checked on every step, and a ball that would break the rule stays where it was, and is stuck. That a bounce turns it away in time is only tested.
 - Every putt ends within 7,680 steps, which is a minute. That too is checked on every step, and doesn't follow from friction.
 - A ball only gets stuck after that minute, or while it touches a sail, which means that it's within half a tile of the sail's center line.
-- A step of a rolling ball never panics or allocates.
+- A step of a rolling ball never panics, and in a native build it never allocates.
 
 **A round,** of any putts, leaves the ball either stopped or holed, exactly where it would be if each stuck putt were left out. A ball that's been put back is at rest, and any putt sets it off just as it would have before the stuck one. That doesn't cover what's printed, or a round that panics or is interrupted while it's watched.
 
@@ -208,10 +234,11 @@ Even the closest input has room for 95 times the error. The search for the close
 
 ## What's only tested
 - The arithmetic is also tested against a plain version, and slow/roots.sh checks the root of every number.
+- That the answers are the same as a script. slow/script.sh runs the tests as JavaScript, apart from those of the demo's command line and some of the survey's. The times and allocations there were only measured by hand.
 - The calls on angles are also sampled from end to end against the model, on extreme and random inputs.
 - Getting back within a step of a target is only sampled. It follows from exactness, by hand: at a length of 100, half a step of angle moves the tip 0.88 of a step, and the two other roundings add at most half a step each.
 - A player's putts end by themselves, bounce off the sails and stay under the top speed. slow/rounds.sh plays two million random rounds, in which no ball is stuck or held back.
 - The same putt follows the same path. The compiler checks that a step can't read a clock or anything else outside, and tests compare a hash of every step of thousands of putts with a recorded one. Those include putts with each of the 360 timings.
 - The survey's choice of putts, its totals and its fingerprint are the same as from playing each putt alone, in whatever order its threads finish. As it runs, it also checks each stretch's starting point against the hash so far.
-- Speed. test/speed.sh times `add`, `sub`, `mul`, `div`, `sqrt`, `hypot`, `blend`, the five calls on angles and `Ball.step` against a little plain arithmetic on the same machine, and fails if one takes two to three times as long as it does today, or the lanes three and a half. It also wants three million calls of `Ball.step` a second, and a `blend` that takes at most one and a half times as long as one that's written by hand. test/demo.sh gives each whole survey 2 seconds of processor time.
+- The speed of native builds. test/speed.sh times `add`, `sub`, `mul`, `div`, `sqrt`, `hypot`, `blend`, the five calls on angles and `Ball.step` against a little plain arithmetic on the same machine, and fails if one takes two to three times as long as it does today, or the lanes three and a half. It also wants three million calls of `Ball.step` a second, and a `blend` that takes at most one and a half times as long as one that's written by hand. test/demo.sh gives each whole survey 2 seconds of processor time.
 - The rest of the demo's physics, its command line and its drawing. Since no known putt gets stuck, demo/main.tests runs the real game with a rigged strike, and checks the card, the picture and the survey after the minute or a sail has called a putt off.

@@ -1,7 +1,8 @@
 // 32-bit fixed-point numbers, for games on machines with no floating point.
 //
 // Every result is the exact answer, rounded once in the way that the caller selects, and then
-// clamped to the range. No call fails or panics, and the arithmetic doesn't allocate.
+// clamped to the range. No call fails or panics. In a native build the arithmetic doesn't allocate,
+// but as a script it does.
 //
 // The rounding modes are those of Stet's own `Round`.
 
