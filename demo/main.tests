@@ -41,6 +41,17 @@ test "watching shows a frame every four steps, and ends the same way" with scena
   })
 }
 
+fn help_for_watch() -> Text {
+  help = run_command("--help").stdout
+  Text(help.lines().first_where(line => line.contains("--watch")) else panic("it has --watch"))
+}
+
+test "the help gives the size of window that watching needs" with scenarios {
+  scenarios.run(main, autostart: false, () => {
+    expect help_for_watch().contains("72 columns by 18 rows")
+  })
+}
+
 test "a bad putt is refused before any is played" with scenarios {
   putt = each("360,50", "0,0", "0,101", "0,50,360", "-1,50", "0", "0,50,", "0,50,0,0", "a,b")
   scenarios.run(main, autostart: false, () => {
