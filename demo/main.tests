@@ -52,6 +52,23 @@ test "the help gives the size of window that watching needs" with scenarios {
   })
 }
 
+test "each watched frame just fits the window that the help gives" (putt: Putt) with scenarios {
+  scenarios.run(main, autostart: false, () => {
+    help = help_for_watch()
+
+    // The first putt makes sure of some frames. What follows the last rewind is never drawn over.
+    watched = run_command("--watch 0,5 {putt}").stdout
+    frames = watched.split_text("\u{1b}[{course.height}F").list()
+    expect frames.size > 1
+    for frame in frames[..frames.size - 1] {
+      lines = frame.lines()
+      columns = lines.map(line => line.char_count()).max() else panic("a frame has lines")
+      rows = lines.size + 1  // The cursor rests on the row below the picture.
+      expect help.contains(" {columns} columns by {rows} rows")
+    }
+  })
+}
+
 test "a bad putt is refused before any is played" with scenarios {
   putt = each("360,50", "0,0", "0,101", "0,50,360", "-1,50", "0", "0,50,", "0,50,0,0", "a,b")
   scenarios.run(main, autostart: false, () => {
