@@ -122,6 +122,8 @@ fn main() {
 
 A putt is an aim in degrees (0 is to the right and 90 is up), a power from 1 to 100, and optionally the angle of the sails as you strike. The arrows point downhill.
 
+`--watch` needs a window of at least 72 columns by 18 rows. In a smaller one, the picture is garbled.
+
 A putt is called off if the ball is still rolling after a minute, or is about to pass through a sail. The ball is then *stuck*, and goes back to where that putt was struck from. The putt still counts. No putt is known to get stuck.
 
 ```text
@@ -241,4 +243,4 @@ Even the closest input has room for 95 times the error. The search for the close
 - The same putt follows the same path. The compiler checks that a step can't read a clock or anything else outside, and tests compare a hash of every step of thousands of putts with a recorded one. Those include putts with each of the 360 timings.
 - The survey's choice of putts, its totals and its fingerprint are the same as from playing each putt alone, in whatever order its threads finish. As it runs, it also checks each stretch's starting point against the hash so far.
 - The speed of native builds. test/speed.sh times `add`, `sub`, `mul`, `div`, `sqrt`, `hypot`, `blend`, the five calls on angles and `Ball.step` against a little plain arithmetic on the same machine, and fails if one takes two to three times as long as it does today, or the lanes three and a half. It also wants three million calls of `Ball.step` a second, and a `blend` that takes at most one and a half times as long as one that's written by hand. test/demo.sh gives each whole survey 2 seconds of processor time.
-- The rest of the demo's physics, its command line and its drawing. Since no known putt gets stuck, demo/main.tests runs the real game with a rigged strike, and checks the card, the picture and the survey after the minute or a sail has called a putt off.
+- The rest of the demo's physics, its command line and its drawing, including that watched frames fit the window that the help gives. Since no known putt gets stuck, demo/main.tests runs the real game with a rigged strike, and checks the card, the picture and the survey after the minute or a sail has called a putt off.

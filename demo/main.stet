@@ -11,7 +11,7 @@ data Golf {
   // each is AIM,POWER or AIM,POWER,SAILS. AIM is 0 to 359 degrees, with 0 to the right and 90 up.
   // POWER is 1 to 100. SAILS is the windmill's angle as you strike, 0 to 359
   putts: List<Putt>,
-  watch: Bool,   // show the ball rolling
+  watch: Bool,   // show the ball rolling, in a window of at least 72 columns by 18 rows
   survey: Bool,  // then try every aim and power from where the ball lies, and give a hint
 }
 
