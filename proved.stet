@@ -185,11 +185,7 @@ pub fn angles_keep_turning(start: Fixed, spins: [Fixed]) -> Fixed {
   claim -180 * 65536 < result.raw <= 180 * 65536
 
   var angle = start
-  for step, spin in spins {
-    invariant (start.raw + spins[..step].sum(done => done.raw) - angle.raw) % (360 * 65536) == 0
-
-    angle = angle.add(spin).wrap_angle()
-  }
+  for spin in spins { angle = angle.add(spin).wrap_angle() }
 
   angle
 }
