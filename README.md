@@ -189,7 +189,7 @@ The demo's ball allocates too, and takes about nine times as long for each step.
 ## What's proved
 What's said here of the package holds for all inputs and every rounding mode.
 
-**No call** in the two tables of calls panics or loops forever, and nor does `blend`. In a native build, none of them allocates, though that's only checked in this package's own build. To have it checked in your game's native build, put `claim never allocates` on a function that makes those calls. A script's build doesn't check that claim.
+**No call** in the first table or the one under Angles panics or loops forever, and nor does `blend`. In a native build, none of them allocates, though that's only checked in this package's own build. To have it checked in your game's native build, put `claim never allocates` on a function that makes those calls. A script's build doesn't check that claim.
 
 **The arithmetic:**
 - Each call in the first table gives the exact answer, rounded and clamped as described, with the outcomes given for a zero divisor and a negative root. exact.stet defines those answers. For the roots, the proof rests on a check of each entry in their table, which runs when the program is built.
@@ -236,7 +236,7 @@ Even the closest input has room for 95 times the error. The search for the close
 
 ## What's only tested
 - The arithmetic is also tested against a plain version, and slow/roots.sh checks the root of every number.
-- That the answers are the same as a script. slow/script.sh runs the tests as JavaScript, apart from those of the demo's command line and some of the survey's. The times and allocations there were only measured by hand.
+- That a game gets the same answers as a script. slow/script.sh runs the tests as JavaScript, apart from those of the demo's command line and some of the survey's. The times and allocations there were only measured by hand.
 - The calls on angles are also sampled from end to end against the model, on extreme and random inputs.
 - Getting back within a step of a target is only sampled. It follows from exactness, by hand: at a length of 100, half a step of angle moves the tip 0.88 of a step, and the two other roundings add at most half a step each.
 - A player's putts end by themselves, bounce off the sails and stay under the top speed. slow/rounds.sh plays two million random rounds, in which no ball is stuck or held back.
