@@ -145,6 +145,13 @@ test "a division by zero goes by the dividend's sign" {
   expect from_ratio(-7, 0, mode) == lowest
 }
 
+test "a ratio has a defined answer at the ends of its range" {
+  mode = each(Round.all)
+  expect from_ratio(0, 0, mode) == zero and from_ratio(7, 0, mode) == highest
+  expect from_ratio(i32.min_value(), -1, mode) == highest
+  expect from_ratio(i32.min_value(), i32.min_value(), mode) == one
+}
+
 fn roots(raw: i32) -> List<i32> { in_each_mode(mode => of_raw(raw).sqrt(mode)) }
 
 test roots {
@@ -155,6 +162,11 @@ test roots {
   2       => [362, 363, 362, 363, 362, 362, 362]
   65_537  => [65_536, 65_537, 65_536, 65_537, 65_536, 65_536, 65_536]
   65_535  => [65_535, 65_536, 65_535, 65_536, 65_535, 65_535, 65_535]
+}
+
+test "the root of the highest number is rounded in each mode" {
+  (below, above) = (i32(11_863_283), i32(11_863_284))
+  expect roots(highest.raw) == [below, above, below, above, below, below, below]
 }
 
 test "the root of a negative number is zero" {
@@ -283,6 +295,19 @@ test "a blend that doesn't fit saturates" {
   expect blend(highest, lowest, lowest, mode) == highest
   expect blend(lowest, highest, highest, mode) == highest
   expect blend(highest, lowest, highest, mode) == lowest
+}
+
+// Starts at 10, and 200 times blends the last answer about a tenth of the way to 20.
+fn eased(rounding: Round) -> i32 {
+  var camera = from_int(10)
+  for _ in 0..200 { camera = blend(camera, from_int(20), of_raw(6554), rounding) }
+  camera.raw
+}
+
+test eased {
+  :half_even => 1_310_716
+  :floor     => 1_310_711
+  :ceiling   => 1_310_720  // exactly 20
 }
 
 // Any sum beyond an Int's range is far beyond a number's too.
@@ -421,6 +446,15 @@ test wrapped {
 
 test "a sum of angles still saturates" { expect from_int(32_490).add(from_int(360)) == highest }
 
+test "a wrapped gap lets a blend turn the short way" {
+  mode = each(Round.all)
+  (from, to) = (from_int(350), from_int(10))
+  gap = to.sub(from).wrap_angle()
+  expect gap == from_int(20)
+  expect [25, 50, 75].map(n => blend(from, from.add(gap), hundredths(i32(n)), mode).wrap_angle())
+    == [from_int(-5), zero, from_int(5)]
+}
+
 // Ten minutes of a game that takes 128 steps a second.
 fn after_ten_minutes(spin: Fixed) -> Fixed {
   var angle = zero
@@ -467,6 +501,7 @@ test "the axes, the diagonals and (0, 0) have exact angles" {
 test "an angle just above -180 can be rounded to it" {
   (end, next) = (from_int(-180).raw, i32(-11_796_479))
   expect angles(i32.min_value(), -1) == [end, next, next, end, end, end, end]
+  expect angle_of(lowest, epsilon.neg(), :half_even).wrap_angle() == from_int(180)
 }
 
 test "an angle is right where it's very close to a tie or to a whole step" {

@@ -77,6 +77,23 @@ test "a bad putt is refused before any is played" with scenarios {
   })
 }
 
+test "an unknown option is refused before any putt is played" with scenarios {
+  scenarios.run(main, autostart: false, () => {
+    refused = run_command("0,1 --nope")
+    expect refused.exit_code == 2 and refused.stdout == "" and refused.stderr.contains("--nope")
+  })
+}
+
+test "a putt's numbers may have leading zeros" with scenarios {
+  scenarios.run(main, autostart: false, () => {
+    printed = run_command("007,050").stdout
+    expect printed == run_command("7,50,0").stdout
+    expect printed.ends_with(
+      "\nPutt 1 (7,50,0) stops at (29.8112335205078125, 11.60302734375) after 550 steps.\n"
+    )
+  })
+}
+
 test "a putt reads back as it's written" (putt: Putt) { expect Putt.read("{putt}") == putt }
 
 // In the rigged game, the minute calls off the first two of these putts, and a sail the third.
