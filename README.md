@@ -160,7 +160,7 @@ Ten million calls take about 0.45 s for `sin` or `cos`, 0.6 s for `vector`, 0.4 
 
 A `blend` takes about 5 ns, which is a little less than a `sub`, a `mul` and an `add` together.
 
-The arithmetic is tuned for results that seldom saturate, and is slower where many do. The survey plays 16 putts at once in a vector's lanes (demo/volley.stet), and hashes many stretches of their paths at once too (demo/fingerprint.stet). It takes about twice as long with only AVX2.
+The arithmetic is tuned for results that seldom saturate, and is slower where many do. The survey plays 16 putts at once in a vector's lanes (demo/survey/volley.stet), and hashes many stretches of their paths at once too (demo/survey/fingerprint.stet). It takes about twice as long with only AVX2.
 
 ## As a script
 Built as JavaScript (`stet build --js`), the package gives the same answers, but it allocates, and it's slower. These times are from node 22.

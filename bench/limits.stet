@@ -5,7 +5,7 @@ import fixed { Fixed }
 import random
 import extra/timing
 import /demo/ball { Ball, Putt }
-import /demo/volley { Volley, lanes }
+import /demo/survey/volley { Volley, lanes }
 
 // The most yardsticks that one call or step may take, which is about twice what was measured. The
 // survey's lanes get more room, since they take twice as long without AVX-512.

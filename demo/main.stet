@@ -4,7 +4,7 @@ import tasks
 import ./ball { Ball, Putt }
 import ./course
 import ./screen { Trail }
-import ./survey
+import ./survey/survey
 
 // Plays your putts from the tee, and draws the last one. Get the ball from T to O.
 data Golf {

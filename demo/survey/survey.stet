@@ -1,8 +1,11 @@
 // Tries many putts from one spot. It gives the player a hint, and it's also the benchmark and the
 // check that two machines agree on every path.
+//
+// The rest of this folder only makes that fast, and the game needs none of it. volley.stet plays
+// the putts and fingerprint.stet hashes their paths. survey.tests has the plain version of both.
 import cores
 import parallel
-import ./ball { Ball, Putt }
+import ../ball { Ball, Putt }
 import ./fingerprint { Hashing }
 import ./volley { Volley }
 

@@ -1,10 +1,10 @@
 // What one of a volley's lanes knows of its ball, and how it takes a step that meets nothing.
-import ./ball { Ball }
+import ../ball { Ball }
 import ./coasting
-import ./course
-import ./plane { Degrees, Vec, magnitude, vector }
-import ./products
-import ./windmill
+import ../course
+import ../plane { Degrees, Vec, magnitude, vector }
+import ../products
+import ../windmill
 
 // These are raw values, and the estimate is of the speed.
 pub data Motion { x: i32, y: i32, vx: i32, vy: i32, estimate: i32 }

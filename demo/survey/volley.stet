@@ -6,12 +6,12 @@ part proofs/volley
 
 import fixed
 import masks
-import ./ball { Ball, Putt }
+import ../ball { Ball, Putt }
 import ./coasting
-import ./course
+import ../course
 import ./motion { Motion }
-import ./plane { Degrees, Vec, vector }
-import ./windmill
+import ../plane { Degrees, Vec, vector }
+import ../windmill
 
 pub const lanes = 16
 type Lane = Int where 0 <= it < lanes

@@ -3,12 +3,12 @@
 //
 // Each of those products waits for the last, which would take longer than the physics does. But a
 // word only changes the hash's low half, so whatever is above that just gets multiplied. Once
-// planes.stet has found the low half at the start of each stretch of a path, the stretches can be
-// hashed side by side and then joined.
-import ./planes { Planes, Starts, paths, runs_per_stretch, stretches }
+// bit_planes.stet has found the low half at the start of each stretch of a path, the stretches can
+// be hashed side by side and then joined.
+import ./bit_planes { Planes, Starts, paths, runs_per_stretch, stretches }
 import ./volley { Frame, Group }
 
-// Its low half is the 435 that planes.stet multiplies by.
+// Its low half is the 435 that bit_planes.stet multiplies by.
 const prime: u64 = 0x100_0000_01b3
 
 // The work on one group of paths. Call `prepare`, `find_starts` and `finish`, in that order. Only

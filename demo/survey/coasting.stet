@@ -6,9 +6,9 @@
 part proofs/coasting
 
 import fixed { Fixed }
-import ./ball
-import ./plane { Vec, magnitude, nearest, vector }
-import ./products { is_length_in }
+import ../ball
+import ../plane { Vec, magnitude, nearest, vector }
+import ../products { is_length_in }
 
 const friction: i32 = ball.friction.raw
 
