@@ -10,6 +10,7 @@ import ../ball { Ball, Putt }
 import ./coasting
 import ../course
 import ./motion { Motion }
+import ./patches
 import ../plane { Degrees, Vec, vector }
 import ../windmill
 
@@ -222,7 +223,7 @@ fn Ground.put(edit self, lane: Lane, point: Vec) {
   claim @of(lane).suits(point)
   claim every other in 0..lanes { other == lane or @of(other) == (old self).of(other) }
 
-  patch = course.patch_at(point)
+  patch = patches.patch_at(point)
   pull = motion.pull_at(point)
   @left[lane] = fixed.from_int(patch.left).raw
   @top[lane] = fixed.from_int(patch.top).raw
