@@ -69,9 +69,6 @@ pub spec fn Vec.is_between(self, from: Vec, to: Vec) -> Bool {
 // A quarter turn counterclockwise.
 pub fn Vec.turned_left(self) -> Vec { Vec { x: @y, y: @x.neg() } }
 
-// A raw value without its sign, for a vector's lanes. The lowest one wraps.
-pub inline fn magnitude(raw: i32) -> i32 { max(raw, 0 -% raw) }
-
 // Counterclockwise from the right, so 90 is up the screen.
 pub type Degrees = Int where 0 <= it < 360
 

@@ -3,7 +3,7 @@ part proofs/windmill
 
 import fixed { Fixed }
 import ./course
-import ./plane { Degrees, Vec, magnitude, nearest }
+import ./plane { Degrees, Vec, nearest }
 import ./products
 
 pub const hub: Vec = course.middle_of(16, 5)
@@ -11,8 +11,8 @@ pub const sail_length: Fixed = fixed.from_ratio(11, 4, nearest)
 
 // The ball touches a sail when its center is this near to the sail's center line. It's more than
 // the two can close in one step, so the ball can't jump a sail.
-const contact: Fixed = fixed.from_ratio(1, 2, nearest)
-const reach: Fixed = sail_length.add(contact)
+internal const contact: Fixed = fixed.from_ratio(1, 2, nearest)
+internal const reach: Fixed = sail_length.add(contact)
 
 // This stops short of `reach`, where a tip would only graze a ball and might never shift it.
 const swept_radius: Fixed = sail_length.add(fixed.from_ratio(1, 4, nearest))
@@ -143,39 +143,6 @@ fn sides(angle: Degrees, point: Vec) -> (Int, Int) {
   (dx, dy) = (Int(point.x.raw) - hub.x.raw, Int(point.y.raw) - hub.y.raw)
   (first, second) = (sail(angle, 0), sail(angle, 1))
   ((dx * first.y.raw - dy * first.x.raw).sign(), (dx * second.y.raw - dy * second.x.raw).sign())
-}
-
-// A rough test on raw values, for a vector's lanes. If it's false, `each_touch` finds nothing. It
-// wraps for a point that's far off the course.
-pub inline fn is_in_reach(x: i32, y: i32) -> Bool {
-  max(magnitude(x -% hub.x.raw), magnitude(y -% hub.y.raw)) < reach.raw
-}
-
-// A closer test of the same kind, where the first sail points `along`.
-pub inline fn may_touch(along: Vec, x: i32, y: i32) -> Bool {
-  // Dropping these bits keeps the products within 32, and moves a point by less than the margin.
-  margin = 2048
-  (dx, dy) = ((x -% hub.x.raw) >> 10, (y -% hub.y.raw) >> 10)
-  (ax, ay) = (along.x.raw >> 4, along.y.raw >> 4)
-  out = magnitude(dx *% ax +% dy *% ay) >> 2
-  aside = magnitude(dx *% ay -% dy *% ax) >> 2
-  (min(out, aside) < contact.raw + margin) & (max(out, aside) < reach.raw + margin)
-}
-
-pub proof fn rough_tests_miss_nothing(angle: Degrees, point: Vec) {
-  require touches(angle, point)
-
-  claim is_in_reach(point.x.raw, point.y.raw)
-    and may_touch(sail(angle, 0), point.x.raw, point.y.raw)
-
-  sails_are_square(angle)
-
-  // The touch may be on any of the four sails.
-  touch_is_beside(sail(angle, 0), point.sub(hub))
-  touch_is_beside(sail(angle, 1), point.sub(hub))
-  touch_is_beside(sail(angle, 2), point.sub(hub))
-  touch_is_beside(sail(angle, 3), point.sub(hub))
-  margin_is_enough(sail(angle, 0), point)
 }
 
 // A ball at its top speed can't get past a sail without touching it first.

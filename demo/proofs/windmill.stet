@@ -2,7 +2,7 @@
 // some way `aside`. Those are exact, and a tile is 2^32 of their units.
 part of windmill
 
-proof fn sails_are_square(angle: Degrees) {
+internal proof fn sails_are_square(angle: Degrees) {
   spec x = sail(angle, 0).x.raw
   spec y = sail(angle, 0).y.raw
 
@@ -15,7 +15,7 @@ proof fn sails_are_square(angle: Degrees) {
   plane.quarter_turns_are_exact((angle + 180) % 360)
 }
 
-spec fn is_within(number: Int, limit: Int) -> Bool { -limit <= number <= limit }
+internal spec fn is_within(number: Int, limit: Int) -> Bool { -limit <= number <= limit }
 
 // The gap that `each_touch` works out is the true one, but for a few raw units of rounding.
 proof fn gap_is_true(along: Vec, offset: Vec) {
@@ -63,11 +63,11 @@ proof fn square_splits(vector: Vec, along: Vec) {
 }
 
 // Whether a point is in the rectangle that holds all that two opposite sails can touch.
-spec fn is_beside(out: Int, aside: Int) -> Bool {
+internal spec fn is_beside(out: Int, aside: Int) -> Bool {
   is_within(out, (reach.raw + 16) * 65536) and is_within(aside, (contact.raw + 16) * 65536)
 }
 
-proof fn touch_is_beside(along: Vec, offset: Vec) {
+internal proof fn touch_is_beside(along: Vec, offset: Vec) {
   require along.is_unit(), offset.is_near(plane.still, reach.raw)
 
   claim if touches_sail(along, offset) { is_beside(offset.along(along), offset.left_of(along)) }
@@ -86,35 +86,6 @@ proof fn parts_are_shorter(vector: Vec, along: Vec, length: Int) {
     and is_within(vector.left_of(along), length * 65537)
 
   square_splits(vector, along)
-}
-
-proof fn margin_is_enough(along: Vec, point: Vec) {
-  spec out = point.sub(hub).along(along)
-  spec aside = point.sub(hub).left_of(along)
-
-  require along.is_unit(), point.is_near(hub, reach.raw)
-  require is_beside(out, aside) or is_beside(aside, out)
-
-  claim may_touch(along, point.x.raw, point.y.raw)
-
-  // A unit's two parts add up to no more than the root of 2.
-  (wide, tall) = (max(along.x.raw, -along.x.raw), max(along.y.raw, -along.y.raw))
-  prove wide + tall <= 93_000 by { products.squares_keep_order(wide - tall, 0) }
-
-  spec offset = point.sub(hub)
-  dropped_bits(offset.x.raw, along.x.raw)
-  dropped_bits(offset.x.raw, along.y.raw)
-  dropped_bits(offset.y.raw, along.x.raw)
-  dropped_bits(offset.y.raw, along.y.raw)
-}
-
-proof fn dropped_bits(offset: i32, along: i32) {
-  require is_within(offset, reach.raw), is_within(along, 65536)
-
-  spec rough = (offset >> 10) *% (along >> 4)
-
-  claim is_within(rough, 1 << 20)
-    and is_within(rough * 16384 - offset * along, 1024 * max(along, -along) + 52 * 65536)
 }
 
 // This ties `touches` to the code that it describes.

@@ -7,7 +7,7 @@ part proofs/coasting
 
 import fixed { Fixed }
 import ../ball
-import ../plane { Vec, magnitude, nearest, vector }
+import ../plane { Vec, nearest, vector }
 import ../products { is_length_in }
 
 const friction: i32 = ball.friction.raw
@@ -37,6 +37,9 @@ pub spec fn is_earlier_estimate(earlier: Int, vx: Int, vy: Int) -> Bool {
 pub spec fn is_coasting(vx: Int, vy: Int) -> Bool {
   slowest <= max(max(vx, -vx), max(vy, -vy)) < too_fast
 }
+
+// A raw value without its sign. The lowest one wraps.
+pub inline fn magnitude(raw: i32) -> i32 { max(raw, 0 -% raw) }
 
 pub inline fn can_coast(vx: i32, vy: i32) -> Bool {
   claim if min(vx, vy) > i32.min_value() { result == is_coasting(vx, vy) }

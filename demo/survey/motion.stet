@@ -1,8 +1,9 @@
 // What one of a volley's lanes knows of its ball, and how it takes a step that meets nothing.
 import ../ball { Ball }
-import ./coasting
+import ./coasting { magnitude }
 import ../course
-import ../plane { Degrees, Vec, magnitude, vector }
+import ./near_sails
+import ../plane { Degrees, Vec, vector }
 import ../products
 import ../windmill
 
@@ -43,7 +44,7 @@ pub spec fn Motion.is_of(self, real: Ball) -> Bool {
 }
 
 pub spec fn Motion.is_near_sails(self, angle: Degrees) -> Bool {
-  windmill.is_in_reach(@x, @y) and windmill.may_touch(windmill.sail(angle, 0), @x, @y)
+  near_sails.is_in_reach(@x, @y) and near_sails.may_touch(windmill.sail(angle, 0), @x, @y)
 }
 
 // Whether a lane's step passes all of its quick tests. `angle` is where the sails have turned to.
@@ -74,7 +75,7 @@ pub proof fn steps_as_a_ball(real: Ball, before: Motion, pulled: Motion) {
   prove real.position.is_near(plane.still, course.width * 65536)
   prove vector(after.x, after.y) == real.coasted_position()
   if windmill.touches((real.sails + 1) % 360, real.position) {
-    windmill.rough_tests_miss_nothing((real.sails + 1) % 360, real.position)
+    near_sails.rough_tests_miss_nothing((real.sails + 1) % 360, real.position)
   }
 
   prove real.meets_nothing()

@@ -10,6 +10,7 @@ import ../ball { Ball, Putt }
 import ./coasting
 import ../course
 import ./motion { Motion }
+import ./near_sails
 import ./patches
 import ../plane { Degrees, Vec, vector }
 import ../windmill
@@ -350,11 +351,11 @@ inline fn Motions.step(
     }
   }
 
-  near_sails = @near_sails(rolling, angle)
+  by_sails = @near_sails(rolling, angle)
   if is_sloping { @pull(ground) }
   coasters = masks.bitmask_x16(k => coasting.can_coast(@vx[k], @vy[k]))
   @coast()
-  near_sails | ~coasters | masks.bitmask_x16(k => @get(k).is_near_cup())
+  by_sails | ~coasters | masks.bitmask_x16(k => @get(k).is_near_cup())
 }
 
 inline fn Motions.near_sails(self, rolling: u16, angle: Degrees) -> u16 {
@@ -362,9 +363,9 @@ inline fn Motions.near_sails(self, rolling: u16, angle: Degrees) -> u16 {
     if has(rolling, k) and @get(k).is_near_sails(angle) { has(result, k) }
   }
 
-  if rolling & masks.bitmask_x16(k => windmill.is_in_reach(@x[k], @y[k])) == 0 { return 0 }
+  if rolling & masks.bitmask_x16(k => near_sails.is_in_reach(@x[k], @y[k])) == 0 { return 0 }
   along = windmill.sail(angle, 0)
-  masks.bitmask_x16(k => windmill.may_touch(along, @x[k], @y[k]))
+  masks.bitmask_x16(k => near_sails.may_touch(along, @x[k], @y[k]))
 }
 
 inline fn Motions.pull(edit self, ground: Ground) {

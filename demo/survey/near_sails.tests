@@ -1,3 +1,4 @@
+import fixed { Fixed }
 import random
 
 test "the rough tests never miss a touch" (angle: Degrees, seed: u32) {
@@ -5,18 +6,18 @@ test "the rough tests never miss a touch" (angle: Degrees, seed: u32) {
   for _ in 0..50 {
     // This is a point within a few raw units of touching a sail's side or its tip.
     out = Fixed { raw: i32(rng.below(reach.raw)) }
-    toward = if out > sail_length {
+    toward = if out > windmill.sail_length {
       rng.below(360)
     } else {
       (angle + 90 + 180 * rng.below(2)) % 360
     }
 
     gap = plane.direction(toward).mul(Fixed { raw: contact.raw - i32(rng.below(8)) })
-    var offset = sail(angle, 0).mul(min(out, sail_length)).add(gap)
+    var offset = sail(angle, 0).mul(min(out, windmill.sail_length)).add(gap)
     for _ in 0..rng.below(4) { offset = offset.turned_left() }
 
     point = hub.add(offset)
-    each_touch(angle, point, _ => {
+    windmill.each_touch(angle, point, _ => {
       expect is_in_reach(point.x.raw, point.y.raw)
       expect may_touch(sail(angle, 0), point.x.raw, point.y.raw)
     })
