@@ -1,4 +1,6 @@
 // The ball's physics. Lengths are in tiles, and speeds in tiles a second.
+part proofs/ball
+
 import fixed { Fixed }
 import ./course
 import ./plane { Degrees, Vec, nearest }
@@ -109,7 +111,6 @@ pub fn Ball.put_back(edit self, lie: Ball) {
 }
 
 // Moves the ball on by one step. It uses no port, so only the ball itself decides what happens.
-// motion.stet has its own version of a step that meets nothing, which is proved to match this one.
 pub fn Ball.step(edit self) uses nothing {
   require @state is :rolling
 
@@ -124,6 +125,8 @@ pub fn Ball.step(edit self) uses nothing {
   }
 
   claim @sails == (old @sails + 1) % 360
+
+  // survey/motion.stet has its own version of such a step, and this is what ties the two together.
   claim if (old self).meets_nothing() {
     @state is :rolling
       and @position == (old self).coasted_position()
@@ -153,56 +156,6 @@ pub fn Ball.step(edit self) uses nothing {
     @state = :stuck
   }
 }
-
-// The same step, for claims, which can't call a function that edits.
-pub fn Ball.stepped(take self) -> Ball {
-  require @state is :rolling
-
-  claim never panics
-
-  @step()
-  self
-}
-
-pub spec fn Ball.struck(self, putt: Putt) -> Ball {
-  claim if @state is :stopped {
-    result.state is :rolling and result.steps == 0 and result.sails == putt.sails
-  }
-
-  var ball = self
-  if @state is :stopped { ball.strike(putt) }
-  ball
-}
-
-// The ball after this many steps, or at the end of its putt if that comes first.
-pub spec fn Ball.after(self, count: Int) -> Ball {
-  require count >= 0
-
-  claim if result.state is :rolling {
-    result.steps == @steps + count and result.sails == (@sails + count) % 360
-  }
-
-  if count == 0 { return self }
-  before = @after(count - 1)
-  if before.state is :rolling { before.stepped() } else { before }
-}
-
-// Whether the next step is left to the slope and to friction.
-pub spec fn Ball.meets_nothing(self) -> Bool {
-  to = @coasted_position()
-  @coasted_velocity() != plane.still
-    and @coasted_velocity().is_near(plane.still, top_speed.raw)
-    and not windmill.touches((@sails + 1) % 360, @position)
-    and course.is_clear(@position, to)
-    and not to.is_near(course.cup, cup_radius.raw - 1)
-    and @steps + 1 < most_steps
-}
-
-pub spec fn Ball.coasted_velocity(self) -> Vec {
-  slowed(@velocity.add(course.tile_at(@position).downhill.mul(slope_pull)))
-}
-
-pub spec fn Ball.coasted_position(self) -> Vec { @position.add(@coasted_velocity().mul(step_time)) }
 
 // Plays the rest of a putt.
 pub fn Ball.roll_out(edit self) {

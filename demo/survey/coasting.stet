@@ -8,7 +8,8 @@ part proofs/coasting
 import fixed { Fixed }
 import ../ball
 import ../plane { Vec, nearest, vector }
-import ../products { is_length_in }
+import ../products
+import ./proofs/lengths { is_length_in }
 
 const friction: i32 = ball.friction.raw
 

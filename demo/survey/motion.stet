@@ -4,7 +4,7 @@ import ./coasting { magnitude }
 import ../course
 import ./near_sails
 import ../plane { Degrees, Vec, vector }
-import ../products
+import ./proofs/lengths
 import ../windmill
 
 // These are raw values, and the estimate is of the speed.
@@ -68,7 +68,7 @@ pub proof fn steps_as_a_ball(real: Ball, before: Motion, pulled: Motion) {
   claim after.is_of(real.stepped())
 
   (low, high) = (before.estimate - coasting.leeway, before.estimate + coasting.leeway)
-  products.nudge(before.vx, before.vy, low, high, pull.x.raw, pull.y.raw, ball.slope_pull.raw)
+  lengths.nudge(before.vx, before.vy, low, high, pull.x.raw, pull.y.raw, ball.slope_pull.raw)
   prove vector(pulled.vx, pulled.vy) == real.velocity.add(pull)
   coasting.slows_as_a_ball(pulled.vx, pulled.vy, pulled.estimate)
   prove vector(after.vx, after.vy) == real.coasted_velocity()

@@ -41,11 +41,11 @@ proof fn sixteenths_will_do(x: Int, y: Int, earlier: Int, least: i32, root: Int)
   (low, high) = (earlier - leeway - ball.slope_pull.raw, earlier + leeway + ball.slope_pull.raw)
   (cut_x, cut_y) = (x / 16 * 16, y / 16 * 16)
   if least == max((earlier - ball.slope_pull.raw - 4 * leeway).floor_div(16), 0) {
-    products.nudge(x, y, low, high, cut_x - x, cut_y - y, 22)
+    lengths.nudge(x, y, low, high, cut_x - x, cut_y - y, 22)
   }
 
   if is_length_in(x / 16, y / 16, root, root + 1) {
-    products.nudge(cut_x, cut_y, root * 16, root * 16 + 16, x - cut_x, y - cut_y, 2 * leeway - 16)
+    lengths.nudge(cut_x, cut_y, root * 16, root * 16 + 16, x - cut_x, y - cut_y, 2 * leeway - 16)
   }
 }
 
@@ -130,6 +130,6 @@ proof fn friction_is_steady(vx: Int, vy: Int, length: Int, kept: Int, x: Int, y:
 
   (low, high) = ((length - 1) * kept, (length + 1) * kept)
   (lower, higher) = (length - friction - leeway, length - friction + leeway)
-  products.nudge(vx * kept, vy * kept, low, high, error_x, error_y, 65536)
-  products.widen(x * 65536, y * 65536, low - 65536, high + 65536, lower * 65536, higher * 65536)
+  lengths.nudge(vx * kept, vy * kept, low, high, error_x, error_y, 65536)
+  lengths.widen(x * 65536, y * 65536, low - 65536, high + 65536, lower * 65536, higher * 65536)
 }
