@@ -1,5 +1,6 @@
 // Why root.stet's trial divisions are close enough. Only claims and proofs use this module.
 import ./exact
+import ./proofs/products
 
 // Whether `digits` is less than 1 above the square's root, and less than 2 below it.
 pub spec fn is_near_root(digits: Int, square: Int) -> Bool {
@@ -95,7 +96,7 @@ pub proof fn third_digit(root: Int, reciprocal: Int, square: Int, remainder: Int
   claim is_near_root(root * 256 + digit, 4 * square)
 
   spec error = root * reciprocal - (1 << 40)
-  bounded(remainder, 4 * root + (1 << 19), error, 1 << 30)
+  products.bounded(remainder, 4 * root + (1 << 19), error, 1 << 30)
   times(digit * (1 << 33), remainder * reciprocal, root)
   times(remainder * reciprocal, (digit + 1) * (1 << 33), root)
 
@@ -104,11 +105,6 @@ pub proof fn third_digit(root: Int, reciprocal: Int, square: Int, remainder: Int
 
   // This side has more room, since the digit is rounded down.
   prove 512 * root * digit >= 65536 * remainder - 772 * root
-}
-
-proof fn bounded(a: Int, a_limit: Int, b: Int, b_limit: Int) {
-  require -a_limit <= a <= a_limit, -b_limit <= b <= b_limit
-  claim -(a_limit * b_limit) <= a * b <= a_limit * b_limit
 }
 
 // Digits that are near the root of square * unit² leave two answers to choose from.

@@ -4,7 +4,7 @@ part proofs/ball
 import fixed { Fixed }
 import ./course
 import ./plane { Degrees, Vec, nearest }
-import ./products
+import /proofs/products
 import ./windmill { Touch }
 
 // A power of two, so that a step's length is exact.

@@ -4,7 +4,7 @@ part proofs/windmill
 import fixed { Fixed }
 import ./course
 import ./plane { Degrees, Vec, nearest }
-import ./products
+import /proofs/products
 
 pub const hub: Vec = course.middle_of(16, 5)
 pub const sail_length: Fixed = fixed.from_ratio(11, 4, nearest)

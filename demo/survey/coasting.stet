@@ -8,7 +8,7 @@ part proofs/coasting
 import fixed { Fixed }
 import ../ball
 import ../plane { Vec, nearest, vector }
-import ../products
+import /proofs/products
 import ./proofs/lengths { is_length_in }
 
 const friction: i32 = ball.friction.raw

@@ -2,7 +2,7 @@
 // nothing.
 import ./coasting { magnitude }
 import ../plane { Degrees, Vec }
-import ../products
+import /proofs/products
 import ../windmill { contact, hub, is_beside, is_within, reach, sail }
 
 // The first test, of whether a point is near the windmill at all. It wraps for one that's far off

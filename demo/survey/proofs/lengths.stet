@@ -1,5 +1,5 @@
 // Facts about the lengths of vectors. Only claims and proofs use this module.
-import ../../products
+import /proofs/products
 
 // Whether the vector (x, y) is at least `low` long, and shorter than `high`.
 pub spec fn is_length_in(x: Int, y: Int, low: Int, high: Int) -> Bool {

@@ -1,4 +1,5 @@
-// Facts about products of whole numbers. Only proofs use this module.
+// Facts about products of whole numbers. Only proofs use this module, both the package's and the
+// demo's.
 
 pub proof fn bounded(a: Int, a_limit: Int, b: Int, b_limit: Int) {
   require -a_limit <= a <= a_limit, -b_limit <= b <= b_limit
