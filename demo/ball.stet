@@ -5,6 +5,7 @@ import fixed { Fixed }
 import ./course
 import ./plane { Degrees, Vec, nearest }
 import /proofs/products
+import ./proofs/promised
 import ./windmill { Touch }
 
 // A power of two, so that a step's length is exact.
@@ -56,8 +57,8 @@ pub Putt is Shown, FromText {
   }
 }
 
-// A putt is called off after a minute. The longest that are known take 23 seconds, but slopes and
-// sails keep adding speed, so friction alone is no promise that every putt ends.
+// A putt is called off after a minute. The longest that's known takes 3,056 steps, or nearly 24
+// seconds. But slopes and sails keep adding speed, so friction is no promise that every putt ends.
 pub const most_steps = 60 * steps_per_second
 
 // A ball is stuck when its putt has been called off.
@@ -71,8 +72,8 @@ pub type Ball {
   pub readonly steps: Size = 0,  // since it was struck
 }
   claim course.tile_at(@position) != :wall
-  claim @velocity.is_near(plane.still, 36 * 65536)
-  claim if @state is :rolling { @steps < 60 * 128 }
+  claim @velocity.is_near(plane.still, promised.top_speed)
+  claim if @state is :rolling { @steps < promised.most_steps }
 
 pub fn Ball.on_tee() -> Ball { Ball { position: course.tee } }
 
@@ -121,7 +122,7 @@ pub fn Ball.step(edit self) uses nothing {
     or windmill.passes_no_sail(old @sails, old @position, @position)
   claim @steps == old @steps + 1
   claim if @state is :stuck {
-    @steps == 60 * 128 or windmill.touches(@sails, old @position)
+    @steps == promised.most_steps or windmill.touches(@sails, old @position)
   }
 
   claim @sails == (old @sails + 1) % 360
@@ -194,7 +195,7 @@ fn batted(velocity: Vec, touch: Touch) -> Vec {
 // Taking one axis at a time tells which face of a wall was hit, and keeps the ball from slipping
 // between two walls that meet at a corner.
 fn Ball.move(edit self) {
-  claim @position.is_near(old @position, 36 * 65536 / 128)
+  claim @position.is_near(old @position, promised.longest_travel)
   claim course.is_open_way(old @position, @position)
 
   travel = @velocity.mul(step_time)

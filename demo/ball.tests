@@ -14,7 +14,7 @@ fn roll(from: Vec, putt: Putt) -> Ball {
 
   var ball = Ball { position: from }
   ball.strike(putt)
-  for _ in 0..60 * steps_per_second {
+  for _ in 0..promised.most_steps {
     before = ball
     ball.step()
     expect course.tile_at(ball.position) != :wall
@@ -131,9 +131,10 @@ test "a ball that's let go on any other tile stops or drops by itself" {
 test "a putt is called off after a minute, unless that step ends it" {
   (start, speed, state) =
     each((course.tee, 5, State.stuck), (course.tee, 0, State.stopped), (course.cup, 5, State.holed))
-  var ball = Ball.in_motion(start, Vec { x: fixed.from_int(speed), y: fixed.zero }, 0, steps: 7679)
+  velocity = Vec { x: fixed.from_int(speed), y: fixed.zero }
+  var ball = Ball.in_motion(start, velocity, 0, steps: promised.most_steps - 1)
   ball.step()
-  expect ball.state == state and ball.steps == 7680
+  expect ball.state == state and ball.steps == promised.most_steps
 }
 
 type Putts = List<Putt> where it.size <= 18

@@ -3,6 +3,7 @@ import cli
 import tasks
 import ./ball { Ball, Putt }
 import ./course
+import ./proofs/promised
 import ./screen { Trail }
 import ./survey/survey
 
@@ -47,7 +48,7 @@ fn play(putts: [Putt], is_watched: Bool, strike: fn(edit Ball, Putt)) -> Ball? {
     strike(edit ball, putt)
     trail = Trail()
     while ball.state is :rolling {
-      invariant ball.steps <= 7680 and ball == lie.struck(putt).after(ball.steps)
+      invariant ball.steps <= promised.most_steps and ball == lie.struck(putt).after(ball.steps)
 
       ball.step()
       trail.mark(ball.position)
@@ -60,7 +61,7 @@ fn play(putts: [Putt], is_watched: Bool, strike: fn(edit Ball, Putt)) -> Ball? {
       }
     }
 
-    proof an_ended_putt_stays(lie.struck(putt), ball.steps, 7680)
+    proof an_ended_putt_stays(lie.struck(putt), ball.steps, promised.most_steps)
     card.push("Putt {index + 1} ({putt}) {outcome(ball, lie)}.")
     if ball.state is :stuck { ball.put_back(lie) }
   }
@@ -84,7 +85,7 @@ spec fn lie_after(putts: [Putt]) -> Ball {
   putt = putts.last() else return Ball.on_tee()
   lie = lie_after(putts[..putts.size - 1])
   if lie.state is :holed { return lie }
-  end = lie.struck(putt).after(ball.most_steps)
+  end = lie.struck(putt).after(promised.most_steps)
   if end.state is :stuck { lie } else { end }
 }
 

@@ -108,7 +108,8 @@ const late_steps = 120
 fn rigged_strike(edit ball: Ball, putt: Putt) {
   ball.strike(putt)
   if putt == late or putt == also_late {
-    ball = Ball.in_motion(ball.position, ball.velocity, ball.sails, steps: 7680 - late_steps)
+    steps = promised.most_steps - late_steps
+    ball = Ball.in_motion(ball.position, ball.velocity, ball.sails, steps)
   } else if putt == blocked {
     ball = Ball.in_motion(windmill.hub, plane.still, ball.sails, steps: 41)
   }
@@ -119,7 +120,7 @@ fn with_rigged_game(scene: fn()) {
 }
 
 test "a first putt that's stuck goes back to the tee, and the round goes on" with scenarios {
-  (stuck, steps) = each((late, 7680), (blocked, 42))
+  (stuck, steps) = each((late, promised.most_steps), (blocked, 42))
   with_rigged_game(() => {
     played = run_command("{stuck} 351,68 0,50")
     expect played.exit_code == 0
@@ -133,7 +134,7 @@ test "a first putt that's stuck goes back to the tee, and the round goes on" wit
 }
 
 test "the putt after a stuck one is struck from the same spot" with scenarios {
-  (stuck, steps) = each((late, 7680), (blocked, 42))
+  (stuck, steps) = each((late, promised.most_steps), (blocked, 42))
   watch = each("", "--watch")
   with_rigged_game(() => {
     expect run_command("0,60 {stuck} 30,45 {watch}").stdout.ends_with("""
@@ -146,7 +147,7 @@ test "the putt after a stuck one is struck from the same spot" with scenarios {
 }
 
 test "the picture has the last stuck putt's trail and sails, and the ball put back" with scenarios {
-  (stuck, steps, sails) = each((late, 7680, 15 + late_steps), (blocked, 42, 31))
+  (stuck, steps, sails) = each((late, promised.most_steps, 15 + late_steps), (blocked, 42, 31))
   var lie = Ball.on_tee()
   lie.strike(Putt { aim: 0, power: 60 })
   lie.roll_out()

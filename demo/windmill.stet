@@ -5,6 +5,7 @@ import fixed { Fixed }
 import ./course
 import ./plane { Degrees, Vec, nearest }
 import /proofs/products
+import ./proofs/promised
 
 pub const hub: Vec = course.middle_of(16, 5)
 pub const sail_length: Fixed = fixed.from_ratio(11, 4, nearest)
@@ -147,7 +148,7 @@ fn sides(angle: Degrees, point: Vec) -> (Int, Int) {
 
 // A ball at its top speed can't get past a sail without touching it first.
 pub proof fn no_sail_is_jumped(angle: Degrees, from: Vec, to: Vec) {
-  require to.is_near(from, 36 * 65536 / 128)
+  require to.is_near(from, promised.longest_travel)
 
   claim touches((angle + 1) % 360, from) or passes_no_sail(angle, from, to)
 

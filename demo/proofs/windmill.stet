@@ -105,15 +105,15 @@ proof fn travel_is_short(along: Vec, from: Vec, to: Vec) {
   spec out = to.along(along) - from.along(along)
   spec aside = to.left_of(along) - from.left_of(along)
 
-  require along.is_unit(), to.is_near(from, 36 * 65536 / 128)
+  require along.is_unit(), to.is_near(from, promised.longest_travel)
 
   claim is_within(out, long * 65536) and is_within(aside, long * 65536)
   claim is_within(out, short * 65536) or is_within(aside, short * 65536)
 
   spec travel = to.sub(from)
   prove travel.along(along) == out and travel.left_of(along) == aside
-  products.squares_keep_order(travel.x.raw, 36 * 65536 / 128)
-  products.squares_keep_order(travel.y.raw, 36 * 65536 / 128)
+  products.squares_keep_order(travel.x.raw, promised.longest_travel)
+  products.squares_keep_order(travel.y.raw, promised.longest_travel)
   square_splits(travel, along)
   products.squares_keep_order(out, long * 65536)
   products.squares_keep_order(aside, long * 65536)
@@ -123,7 +123,7 @@ proof fn travel_is_short(along: Vec, from: Vec, to: Vec) {
 
 // If a step goes more than `short` in one of the two, no part of it does in the other.
 proof fn part_way_is_short(along: Vec, from: Vec, to: Vec, part_way: Vec) {
-  require along.is_unit(), to.is_near(from, 36 * 65536 / 128), part_way.is_between(from, to)
+  require along.is_unit(), to.is_near(from, promised.longest_travel), part_way.is_between(from, to)
 
   claim is_within(to.left_of(along) - from.left_of(along), short * 65536)
     or is_within(part_way.along(along) - from.along(along), short * 65536)
@@ -140,7 +140,7 @@ proof fn part_way_is_short(along: Vec, from: Vec, to: Vec, part_way: Vec) {
 
 // Each of these is a sum of two short products, and in one of each pair their signs differ.
 proof fn one_sum_cancels(along: Vec, travel: Vec, begun: Vec) {
-  require along.is_near(plane.still, 65536), travel.is_near(plane.still, 36 * 65536 / 128)
+  require along.is_near(plane.still, 65536), travel.is_near(plane.still, promised.longest_travel)
   require begun.is_between(plane.still, travel)
 
   claim is_within(travel.left_of(along), short * 65536)
