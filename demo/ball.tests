@@ -111,7 +111,7 @@ test "a ball that's let go deep in a sail's way is stuck, and isn't passed over"
 
 test "a ball can't cut through the tip of a sail" {
   // The step would start and end just beyond the tip, and be under the sails in between.
-  start = windmill.hub.add(plane.vector(180_200, -2950))
+  start = windmill.hub.add(plane.of_raw(180_200, -2950))
   var ball = Ball.in_motion(start, Vec { x: fixed.zero, y: fixed.from_int(20) }, 0)
   ball.step()
   expect ball.state == :stuck and ball.position == start

@@ -8,8 +8,7 @@ pub data Vec { x: Fixed, y: Fixed }
 
 pub const still: Vec = Vec { x: fixed.zero, y: fixed.zero }
 
-// Makes one from raw values.
-pub fn vector(x: i32, y: i32) -> Vec { Vec { x: Fixed { raw: x }, y: Fixed { raw: y } } }
+pub fn of_raw(x: i32, y: i32) -> Vec { Vec { x: Fixed { raw: x }, y: Fixed { raw: y } } }
 
 pub fn Vec.add(self, other: Vec) -> Vec { Vec { x: @x.add(other.x), y: @y.add(other.y) } }
 pub fn Vec.sub(self, other: Vec) -> Vec { Vec { x: @x.sub(other.x), y: @y.sub(other.y) } }
@@ -112,7 +111,7 @@ fn turns_evenly(table: [Vec]) -> Bool {
 
 fn work_out_direction(angle: Degrees) -> Vec {
   within_quarter = angle % 90
-  small = sine(min(within_quarter, 90 - within_quarter))
+  small = rough_sine(min(within_quarter, 90 - within_quarter))
   large = fixed.one.sub(small.mul(small, nearest)).sqrt(nearest)
   var vector = if within_quarter <= 45 {
     Vec { x: large, y: small.neg() }
@@ -124,8 +123,12 @@ fn work_out_direction(angle: Degrees) -> Vec {
   vector
 }
 
+// This can't be replaced with the package's exact `sin`, since their answers differ and every
+// putt's path rests on these. A third of the directions are a raw unit away from those of
+// `fixed.vector`, which is what a new game should call.
+//
 // Four terms of the Taylor series are enough up to 45 degrees.
-fn sine(angle: Degrees) -> Fixed {
+fn rough_sine(angle: Degrees) -> Fixed {
   x = radians(angle)
   square = x.mul(x, nearest)
   var series = fixed.one

@@ -7,7 +7,7 @@ part proofs/coasting
 
 import fixed { Fixed }
 import ../ball
-import ../plane { Vec, nearest, vector }
+import ../plane { Vec, nearest, of_raw }
 import /proofs/products
 import ./proofs/lengths { is_length_in }
 
@@ -67,7 +67,7 @@ pub inline fn estimate_on_slope(vx: i32, vy: i32, earlier: i32) -> i32 {
 // The length of a velocity, to the nearest.
 pub inline fn speed(vx: i32, vy: i32, estimate: i32) -> i32 {
   claim if is_coasting(vx, vy) and is_estimate(estimate, vx, vy) {
-    result == vector(vx, vy).length().raw
+    result == of_raw(vx, vy).length().raw
   }
 
   (root, remainder) = last_digits(vx, vy, estimate -% leeway, 6)
@@ -182,11 +182,11 @@ pub inline fn travel(part: i32) -> i32 {
 // Given a good estimate, these slow a velocity as a ball does, and leave a good estimate.
 pub proof fn slows_as_a_ball(vx: i32, vy: i32, estimate: i32) {
   spec length = speed(vx, vy, estimate)
-  spec after = ball.slowed(vector(vx, vy))
+  spec after = ball.slowed(of_raw(vx, vy))
 
   require is_coasting(vx, vy), is_estimate(estimate, vx, vy)
 
-  claim after == vector(slowed(vx, loss_at(length)), slowed(vy, loss_at(length)))
+  claim after == of_raw(slowed(vx, loss_at(length)), slowed(vy, loss_at(length)))
   claim is_estimate(next_estimate(length), after.x.raw, after.y.raw)
   claim after != plane.still and after.is_near(plane.still, too_fast)
 

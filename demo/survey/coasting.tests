@@ -4,7 +4,7 @@ import random
 fn expect_plain_step(vx: i32, vy: i32) {
   if not can_coast(vx, vy) { return }
 
-  velocity = vector(vx, vy)
+  velocity = of_raw(vx, vy)
   length = velocity.length().raw
   for error in [1 - leeway, 0, leeway - 1] {
     expect speed(vx, vy, length + error) == length
@@ -15,7 +15,7 @@ fn expect_plain_step(vx: i32, vy: i32) {
   }
 
   after = ball.slowed(velocity)
-  expect vector(slowed(vx, loss_at(length)), slowed(vy, loss_at(length))) == after
+  expect of_raw(slowed(vx, loss_at(length)), slowed(vy, loss_at(length))) == after
   expect after != plane.still and (next_estimate(length) - after.length().raw).abs() < leeway
   expect travel(vx) == velocity.x.div(fixed.from_int(ball.steps_per_second), nearest).raw
 }

@@ -3,7 +3,7 @@ import ../ball { Ball }
 import ./coasting { magnitude }
 import ../course
 import ./near_sails
-import ../plane { Degrees, Vec, vector }
+import ../plane { Degrees, Vec, of_raw }
 import ./proofs/lengths
 import ../windmill
 
@@ -38,8 +38,8 @@ pub inline fn pull_at(point: Vec) -> Vec {
 // Whether this is the motion of a rolling ball, with an estimate that's within the leeway.
 pub spec fn Motion.is_of(self, real: Ball) -> Bool {
   real.state is :rolling
-    and real.position == vector(@x, @y)
-    and real.velocity == vector(@vx, @vy)
+    and real.position == of_raw(@x, @y)
+    and real.velocity == of_raw(@vx, @vy)
     and coasting.is_estimate(@estimate, @vx, @vy)
 }
 
@@ -63,17 +63,17 @@ pub proof fn steps_as_a_ball(real: Ball, before: Motion, pulled: Motion) {
   require pulled == before.pulled(pull.x.raw, pull.y.raw)
     or (pulled == before and pull == plane.still)
   require is_sure(pulled, (real.sails + 1) % 360),
-    course.is_clear(real.position, vector(after.x, after.y))
+    course.is_clear(real.position, of_raw(after.x, after.y))
 
   claim after.is_of(real.stepped())
 
   (low, high) = (before.estimate - coasting.leeway, before.estimate + coasting.leeway)
   lengths.nudge(before.vx, before.vy, low, high, pull.x.raw, pull.y.raw, ball.slope_pull.raw)
-  prove vector(pulled.vx, pulled.vy) == real.velocity.add(pull)
+  prove of_raw(pulled.vx, pulled.vy) == real.velocity.add(pull)
   coasting.slows_as_a_ball(pulled.vx, pulled.vy, pulled.estimate)
-  prove vector(after.vx, after.vy) == real.coasted_velocity()
+  prove of_raw(after.vx, after.vy) == real.coasted_velocity()
   prove real.position.is_near(plane.still, course.width * 65536)
-  prove vector(after.x, after.y) == real.coasted_position()
+  prove of_raw(after.x, after.y) == real.coasted_position()
   if windmill.touches((real.sails + 1) % 360, real.position) {
     near_sails.rough_tests_miss_nothing((real.sails + 1) % 360, real.position)
   }

@@ -12,7 +12,7 @@ import ../course
 import ./motion { Motion }
 import ./near_sails
 import ./patches
-import ../plane { Degrees, Vec, vector }
+import ../plane { Degrees, Vec, of_raw }
 import ../windmill
 
 pub const lanes = 16
@@ -29,8 +29,8 @@ type Member = Int where 0 <= it < group_size
 // A group's x, y, and velocity in x and y, at one moment.
 pub data Frame { rows: [[i32; group_size]; 4] = [[0; group_size]; 4] }
 
-fn Frame.position(self, member: Member) -> Vec { vector(@rows[0][member], @rows[1][member]) }
-fn Frame.velocity(self, member: Member) -> Vec { vector(@rows[2][member], @rows[3][member]) }
+fn Frame.position(self, member: Member) -> Vec { of_raw(@rows[0][member], @rows[1][member]) }
+fn Frame.velocity(self, member: Member) -> Vec { of_raw(@rows[2][member], @rows[3][member]) }
 
 pub data Group {
   frames: List<Frame> = [Frame {}],             // the strike, and then each step
@@ -277,7 +277,7 @@ simd fn Volley.coast(edit self, sails: Degrees, starts: Starts) -> (u16, u16) {
     }
 
     prove every k in 0..lanes {
-      has(strayed, k) == not ground.of(k).has(vector(motions.x[k], motions.y[k]))
+      has(strayed, k) == not ground.of(k).has(of_raw(motions.x[k], motions.y[k]))
     }
 
     prove every k in 0..min(starts.size, lanes) {
@@ -384,8 +384,8 @@ inline fn Motions.frame(self, first: Lane) -> Frame {
   require first == 0 or first == group_size
 
   claim every k in 0..group_size {
-    result.position(k) == vector(@x[first + k], @y[first + k])
-      and result.velocity(k) == vector(@vx[first + k], @vy[first + k])
+    result.position(k) == of_raw(@x[first + k], @y[first + k])
+      and result.velocity(k) == of_raw(@vx[first + k], @vy[first + k])
   }
 
   rows = [@x, @y, @vx, @vy]

@@ -16,7 +16,7 @@ spec fn Ground.of(self, k: Lane) -> Plot {
     top: @top[k],
     right: @right[k],
     bottom: @bottom[k],
-    pull: vector(@pull_x[k], @pull_y[k]),
+    pull: of_raw(@pull_x[k], @pull_y[k]),
   }
 }
 
@@ -71,7 +71,7 @@ spec fn Volley.has_frames(self, count: Int) -> Bool {
 spec fn Track.then(self, next: Motion) -> Track {
   Track {
     ..self,
-    path: @path + [(vector(next.x, next.y), vector(next.vx, next.vy))],
+    path: @path + [(of_raw(next.x, next.y), of_raw(next.vx, next.vy))],
     estimate: next.estimate,
   }
 }
@@ -174,15 +174,15 @@ proof fn coasting_keeps_up(
   }
 
   claim if track.is_rolling { track.then(next).awaits_review(start, is_doubtful) }
-  claim if not track.is_rolling or (not is_doubtful and track.plot.has(vector(next.x, next.y))) {
+  claim if not track.is_rolling or (not is_doubtful and track.plot.has(of_raw(next.x, next.y))) {
     track.then(next).is_right(start)
   }
 
   unfold track.is_right(start)
   if not track.is_rolling or is_doubtful { return }
   spec real = start.after(step - 1)
-  a_plot_has_no_walls(track.plot, real.position, vector(next.x, next.y))
-  if course.is_clear(real.position, vector(next.x, next.y)) {
+  a_plot_has_no_walls(track.plot, real.position, of_raw(next.x, next.y))
+  if course.is_clear(real.position, of_raw(next.x, next.y)) {
     motion.steps_as_a_ball(real, track.latest(), pulled)
   }
 }
