@@ -1,3 +1,5 @@
+import ./paths
+
 fn real(number: Fixed) -> F64 { F64(number.raw) / 65536.0 }
 
 // Which of the four spaces between the sails the ball is in, or none if it's beyond their tips.
@@ -155,13 +157,7 @@ fn timed_paths(column: Int, row: Int, first_aim: Int) -> (Int, u64) {
   for sails in 0..360 {
     var ball = Ball { position: course.middle_of(column, row) }
     ball.strike(Putt { aim: (first_aim + sails % 61) % 360, power: 10 + sails * 7 % 91, sails })
-    while ball.state is :rolling {
-      ball.step()
-      steps += 1
-      for part in [ball.position.x, ball.position.y, ball.velocity.x, ball.velocity.y] {
-        hash = (hash ^ u32.wrap(part.raw)) *% 0x100_0000_01b3
-      }
-    }
+    steps += paths.roll_and_hash(edit ball, edit hash)
   }
 
   (steps, hash)

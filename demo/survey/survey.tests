@@ -1,4 +1,5 @@
 import random
+import ../paths
 
 // The plain version plays one putt at a time.
 fn plain_survey(lie: Ball, spacing: Int) -> Survey {
@@ -15,14 +16,7 @@ fn plain_survey(lie: Ball, spacing: Int) -> Survey {
 fn Survey.try_putt(edit self, lie: Ball, putt: Putt) {
   var ball = lie
   ball.strike(putt)
-  while ball.state is :rolling {
-    ball.step()
-    @steps += 1
-    for part in [ball.position.x, ball.position.y, ball.velocity.x, ball.velocity.y] {
-      @fingerprint = (@fingerprint ^ u32.wrap(part.raw)) *% 0x100_0000_01b3
-    }
-  }
-
+  @steps += paths.roll_and_hash(edit ball, edit @fingerprint)
   @putts += 1
   if ball.state is :holed {
     @holed += 1
@@ -38,7 +32,9 @@ test "the same putts follow the same paths as they always have" {
   expect survey.fingerprint == 0x1a9e194ff9d27320
 }
 
-fn lie_after(putts: [Putt]) -> Ball {
+// A survey needs a ball that has stopped, so this isn't a real round. It leaves out a putt that
+// drops, as well as one that gets stuck, and plays on.
+fn last_stop_of(putts: [Putt]) -> Ball {
   var lie = Ball.on_tee()
   for putt in putts {
     var ball = copy lie
@@ -51,7 +47,7 @@ fn lie_after(putts: [Putt]) -> Ball {
 }
 
 test "a survey is the plain one, from beside the cup and the windmill, and with any spacing" {
-  lie = lie_after(
+  lie = last_stop_of(
     each(
       [Putt { aim: 351, power: 68, sails: 20 }],
       [Putt { aim: 0, power: 60 }, Putt { aim: 30, power: 45 }],
@@ -64,7 +60,7 @@ test "a survey is the plain one, from beside the cup and the windmill, and with 
 type Approach = List<Putt> where it.size <= 4
 
 test "a survey is the plain one, from any lie" (putts: Approach, extra: u8) {
-  lie = lie_after(putts)
+  lie = last_stop_of(putts)
   spacing = 45 + extra % 55
   expect of(lie, spacing) == plain_survey(lie, spacing)
 }
