@@ -2,7 +2,6 @@
 # Checks 39 billion roots, which takes a few minutes of processor time.
 set -e
 
-work=$(mktemp -d)
-trap 'rm -rf "$work"' EXIT
-stet build slow/roots.stet -o "$work/roots"
-"$work/roots"
+. test/build.sh
+build slow/roots.stet
+"$program"

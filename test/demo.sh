@@ -3,14 +3,13 @@
 # one core and on all of them.
 set -e
 
-work=$(mktemp -d)
-trap 'rm -rf "$work"' EXIT
-stet build demo/main.stet -o "$work/golf"
+. test/build.sh
+build demo/main.stet
 
 # Each takes a fraction of a second of processor time. speed.sh has the closer limits.
 survey_four_lies() {
   for putts in '' '0,60' '351,68,20' '0,60 30,45'; do
-    (ulimit -t 2 && "$work/golf" $putts --survey > "$work/printed")
+    (ulimit -t 2 && "$program" $putts --survey > "$work/printed")
     tail -n 2 "$work/printed"
   done
 }
@@ -31,10 +30,10 @@ diff "$work/expected" "$work/summary"
 (export STET_CORES=1 && survey_four_lies > "$work/summary")
 diff "$work/expected" "$work/summary"
 
-"$work/golf" 351,68,0 | grep -x 'Putt 1 (351,68,0) drops into the cup after 1140 steps.'
+"$program" 351,68,0 | grep -x 'Putt 1 (351,68,0) drops into the cup after 1140 steps.'
 
 # The surveys strike with the sails at 0. This round goes past the windmill with every timing.
 for sails in $(seq 0 359); do
-  "$work/golf" "351,68,$sails" "0,100,$sails" "180,80,$sails"
+  "$program" "351,68,$sails" "0,100,$sails" "180,80,$sails"
 done > "$work/rounds"
 cksum < "$work/rounds" | grep -x '573454736 783535'

@@ -3,7 +3,6 @@
 # the scripts that measure time.
 set -e
 
-work=$(mktemp -d)
-trap 'rm -rf "$work"' EXIT
-stet build check/every_angle.stet -o "$work/every_angle"
-nice "$work/every_angle"
+. test/build.sh
+build check/every_angle.stet
+nice "$program"

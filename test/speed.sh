@@ -2,7 +2,6 @@
 # Fails if the arithmetic, the ball or the survey's lanes have become much slower.
 set -e
 
-work=$(mktemp -d)
-trap 'rm -rf "$work"' EXIT
-stet build bench/limits.stet -o "$work/limits"
-"$work/limits"
+. test/build.sh
+build bench/limits.stet
+"$program"
