@@ -1,6 +1,6 @@
 // Checks that no input at all gets a wrong sine, cosine, vector or angle.
 //
-// The claims in fixed.stet say that a sine, a cosine or a part is a length times a coordinate of
+// The claims in angles.stet say that a sine, a cosine or a part is a length times a coordinate of
 // `circle.point_at`, rounded once. That can only differ from the truth if the coordinate's error
 // carries the product past a half step. So for each angle, this finds the length that comes closest
 // to one, and checks that even the longest length's error is smaller than that miss.

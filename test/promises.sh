@@ -12,4 +12,4 @@ awk '
     }
   }
   END { exit has_failed }
-' NOTES.md README.md fixed.stet
+' NOTES.md README.md fixed.stet angles.stet rounding.stet
