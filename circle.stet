@@ -7,23 +7,25 @@ pub const places = 94
 const one: i128 = 1 << places
 
 // Angles here count half steps, since a rounding can turn halfway between two steps.
-const degree_bits = 17
-pub const degree = 1 << degree_bits
-pub const turn = 360 * degree
+pub type HalfSteps = Int
 
-pub type Angle = Int where 0 <= it < turn
+const degree_bits = 17
+pub const half_steps_per_degree = 1 << degree_bits
+pub const half_steps_per_turn = 360 * half_steps_per_degree
+
+pub type HalfStepsInTurn = HalfSteps where 0 <= it < half_steps_per_turn
 
 // A point on the circle of radius 1, so x is a cosine and y is a sine. The limits leave room to
 // multiply either by a raw value.
 pub data Point { x: Coordinate, y: Coordinate }
 pub type Coordinate = i128 where -2 * one <= it <= 2 * one
 
-pub inline fn point_at(angle: Angle) -> Point {
-  whole = angle >> degree_bits
-  (x, y) = (tables.sines[(whole + 90) % 360], tables.sines[whole])
+pub inline fn point_at(angle: HalfStepsInTurn) -> Point {
+  degrees = angle >> degree_bits
+  (x, y) = (tables.sines[(degrees + 90) % 360], tables.sines[degrees])
 
   // These are the sine of the rest of the angle, and how far its cosine falls short of 1.
-  rest = angle & (degree - 1)
+  rest = angle & (half_steps_per_degree - 1)
   sine = (series(1, rest * rest) * rest) >> degree_bits
   shortfall = (series(2, rest * rest) * (rest * rest)) >> (2 * degree_bits)
 
@@ -33,7 +35,7 @@ pub inline fn point_at(angle: Angle) -> Point {
 // Sums every other term from `first` on, with alternating signs, by Horner's rule. `square` is that
 // of an angle in half steps.
 inline fn series(first: Int, square: Int) -> i128 {
-  require 1 <= first <= 2, 0 <= square < degree * degree
+  require 1 <= first <= 2, 0 <= square < half_steps_per_degree * half_steps_per_degree
 
   var sum: i128 = 0
   for pair in reverse 0..term_count / 2 {

@@ -66,11 +66,11 @@ pub spec fn part(length: Int, coordinate: Int, rounding: Round) -> Int {
 }
 
 // The same direction as this raw angle, in half steps from 0 up to a turn.
-pub spec fn within_turn(angle: Int) -> Int { 2 * angle.floor_mod(360 * 65536) }
+pub spec fn half_steps_of(angle: Int) -> Int { 2 * angle.floor_mod(360 * 65536) }
 
-// The angle of (x, y) in quarter steps, given how far it is from the nearest axis.
-pub spec fn from_axis(x: Int, y: Int, offset: Int) -> Int {
-  degree = 4 * 65536
+// The angle of (x, y) in quarter steps, given how many it is from the nearest axis.
+pub spec fn quarter_steps_of(x: Int, y: Int, offset: Int) -> Int {
+  degree = 4 * 65536  // in quarter steps
   if max(y, -y) <= max(x, -x) {
     if x >= 0 {
       return if y >= 0 { offset } else { -offset }

@@ -3,14 +3,17 @@
 // An estimate nearly always shows which two half steps the angle lies between, and that's all that
 // any rounding needs. If it's too close to one of them to tell, the slope is compared with that
 // half step's own sine and cosine.
-import ./circle
+import ./circle { HalfSteps }
 
 // The size of a raw value.
 pub type Side = Int where 0 <= it <= 1 << 31
 
-// The answer counts quarter steps. An even one is exact, and an odd one stands for any angle that's
-// strictly between its neighbors. With no rise it's 0, even if there's no run.
-pub inline fn angle(rise: Side, run: Side) -> Int {
+// An even count is exactly on a half step, and an odd one stands for any angle that's strictly
+// between its neighbors.
+pub type QuarterSteps = Int
+
+// With no rise it's 0, even if there's no run.
+pub inline fn angle(rise: Side, run: Side) -> QuarterSteps {
   require rise <= run
 
   // check/every_angle.stet relies on these, and tries `estimate` and `circle.point_at` themselves.
@@ -19,13 +22,13 @@ pub inline fn angle(rise: Side, run: Side) -> Int {
 
   // These are the only exact answers. Games often meet them, and they'd be close calls.
   if rise == 0 { return 0 }
-  if rise == run { return 2 * 45 * circle.degree }
+  if rise == run { return 2 * 45 * circle.half_steps_per_degree }
 
   guess = estimate((rise << ratio_bits) / run)
   2 * guess.nearest + if guess.side != 0 { guess.side } else { side_of(guess.nearest, rise, run) }
 }
 
-spec fn follows(guess: Estimate, rise: Int, run: Int, answer: Int) -> Bool {
+spec fn follows(guess: Estimate, rise: Int, run: Int, answer: QuarterSteps) -> Bool {
   point = circle.point_at(guess.nearest.floor_mod(360 * 2 * 65536))
   lean = if guess.side != 0 { guess.side } else { point.x * rise - point.y * run }
   answer == 2 * guess.nearest + if lean > 0 { 1 } else if lean < 0 { -1 } else { 0 }
@@ -61,8 +64,8 @@ proof fn lean_keeps_its_sign(
 }
 
 // Returns 1 if the slope is steeper than the angle, -1 if it's less steep, and 0 if they're equal.
-fn side_of(half_steps: Int, rise: Side, run: Side) -> Int {
-  point = circle.point_at(half_steps.floor_mod(circle.turn))
+fn side_of(half_steps: HalfSteps, rise: Side, run: Side) -> Int {
+  point = circle.point_at(half_steps.floor_mod(circle.half_steps_per_turn))
   Int(point.x * rise > point.y * run) - Int(point.x * rise < point.y * run)
 }
 
@@ -70,8 +73,8 @@ pub const ratio_bits = 31
 pub type Ratio = Int where 0 <= it <= 1 << ratio_bits
 
 pub data Estimate {
-  nearest: Int,  // in half steps
-  side: Int,     // 1 if the angle is above that, -1 if it's below, and 0 if it's too close to tell
+  nearest: HalfSteps,
+  side: Int,  // 1 if the angle is above that, -1 if it's below, and 0 if it's too close to tell
 }
 
 // It starts from the nearest slope in the table. The angle between the two is so small that it's

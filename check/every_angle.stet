@@ -10,7 +10,7 @@
 // checks the point's error against the vector that comes closest to lying on it.
 import big { Integer }
 import parallel
-import /circle
+import /circle { HalfSteps }
 import /fixed { Fixed }
 import /slope
 import ./closest
@@ -20,9 +20,9 @@ import ./truth
 const places = 124
 const one: i128 = 1 << places
 
-// In half steps.
-const degree = 131_072
-const right_angle = 90 * degree
+// These repeat the package's numbers, so that a slip in one of those shows.
+const half_steps_per_degree = 131_072
+const half_steps_per_right_angle = 90 * half_steps_per_degree
 
 // The largest size of a raw value.
 const longest = 1 << 31
@@ -33,7 +33,10 @@ data Mistake { half_steps: Int, problem: Text }
 const part_size = 4096
 
 fn main() -> u8 {
-  margins = parallel.filled_by(45 * degree / part_size, part => check_part(part)) catch e {
+  margins = parallel.filled_by(
+    45 * half_steps_per_degree / part_size,
+    part => check_part(part),
+  ) catch e {
     Console.print("At {e.half_steps} half steps, {e.problem}.")
     return 1
   }
@@ -67,21 +70,23 @@ fn shortened(coordinate: Integer) -> i128 {
 }
 
 // An angle up to 45 degrees has eight mirror images, and these cover every angle of a turn.
-fn check_vectors(angle: Int, point: Point) -> i128 {
+fn check_vectors(angle: HalfSteps, point: Point) -> i128 {
   // By Niven's theorem, no other cosine or sine here is a fraction.
   cosine = check_size(point.x, is_exact: angle == 0, angle_from_axis: angle)
-  sine = check_size(point.y, angle == 0 or angle == 30 * degree, right_angle - angle)
+  sine = check_size(
+    point.y,
+    angle == 0 or angle == 30 * half_steps_per_degree,
+    half_steps_per_right_angle - angle,
+  )
   min(cosine, sine)
 }
 
 // Checks the eight coordinates that are this angle from their own axis, and so have this size.
-fn check_size(size: i128, is_exact: Bool, angle_from_axis: Int) -> i128 {
+fn check_size(size: i128, is_exact: Bool, angle_from_axis: HalfSteps) -> i128 {
   var error: i128 = 0
   for quarters in 0..4 {
-    for angle in [
-      quarters * right_angle - angle_from_axis,
-      quarters * right_angle + angle_from_axis,
-    ] {
+    axis: HalfSteps = quarters * half_steps_per_right_angle
+    for angle in [axis - angle_from_axis, axis + angle_from_axis] {
       point = package_point(angle)
       error = max(error, ([point.x, point.y, -point.x, -point.y][quarters] - size).abs())
     }
@@ -118,7 +123,7 @@ fn check_close_calls(half_steps: Int, truly: Point) -> i128 {
   point = package_point(half_steps)
 
   // Only these two angles have a vector that lies on them.
-  if half_steps == 0 or half_steps == 45 * degree {
+  if half_steps == 0 or half_steps == 45 * half_steps_per_degree {
     if point.x > 0 and point.y == (if half_steps == 0 { 0 } else { point.x }) {
       return i128.max_value()
     }
@@ -135,7 +140,8 @@ fn check_close_calls(half_steps: Int, truly: Point) -> i128 {
   }
 
   // Again, this tries the built code. Only a negative raw value can be as long as the longest.
-  quarter_steps = 2 * half_steps - hardest.miss.sign() - 4 * right_angle
+  opposite: HalfSteps = half_steps - 2 * half_steps_per_right_angle
+  quarter_steps = 2 * opposite - hardest.miss.sign()
   (x, y) = (of_raw(-hardest.count), of_raw(-hardest.whole))
   for mode in Round.all {
     if fixed.angle_of(x, y, mode) != rounded(quarter_steps, mode) {
@@ -166,7 +172,7 @@ fn check_estimates(half_steps: Int, first: Int, last: Int) {
 }
 
 fn package_point(half_steps: Int) -> Point {
-  point = circle.point_at(half_steps.floor_mod(4 * right_angle))
+  point = circle.point_at(half_steps.floor_mod(4 * half_steps_per_right_angle))
   Point { x: point.x << (places - 94), y: point.y << (places - 94) }
 }
 
