@@ -1,5 +1,7 @@
 // What must never happen to a game, stated without the definitions in exact.stet, so that a slip in
 // those can't hide one in the code. This file is only here for its proofs.
+import ./circle
+import ./exact
 import ./fixed { Fixed }
 import ./slope
 
@@ -207,6 +209,18 @@ pub proof fn negative_lengths_point_the_other_way(
   spec backward = fixed.vector(opposite, angle, mirrored(rounding))
 
   claim are_opposite(forward.0, backward.0) and are_opposite(forward.1, backward.1)
+
+  // The prover can find this by itself, but only by a search that's close to its limit.
+  spec point = circle.point_at(exact.half_steps_of(angle.raw))
+  rounding_mirrors(length.raw * point.x, opposite.raw * point.x, rounding)
+  rounding_mirrors(length.raw * point.y, opposite.raw * point.y, rounding)
+}
+
+proof fn rounding_mirrors(product: Int, opposite: Int, rounding: Round) {
+  require opposite == -product
+
+  claim exact.rounded(opposite, 1 << 94, mirrored(rounding))
+    == -exact.rounded(product, 1 << 94, rounding)
 }
 
 pub proof fn axes_and_diagonals_are_exact(x: Fixed, y: Fixed, rounding: Round) {
