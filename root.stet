@@ -18,9 +18,7 @@ pub inline fn of_scaled(number: u32, rounding: Round) -> Int {
   spare_bits = shift / 2 + 1
 
   // So the root that's found is the one that's wanted, moved up by that many bits.
-  prove aligned * (1 << 18) == number * 65536 * (1 << spare_bits) * (1 << spare_bits) by {
-    cases shift
-  }
+  prove aligned * (1 << 18) == number * 65536 * (1 << spare_bits) * (1 << spare_bits)
 
   settle(Int(number) << 16, two_digits(aligned), spare_bits, rounding)
 }
