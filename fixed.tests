@@ -375,6 +375,15 @@ test "a number prints as its exact value" {
   expect "{lowest} {highest}" == "-32768 32767.9999847412109375"
 }
 
+test "README.md's first example prints what it shows" {
+  (speed, grip) = (from_int(3), from_ratio(3, 4, :half_even))
+  expect "{speed.mul(grip, :half_even)}" == "2.25"
+  expect "{one.div(speed, :floor)}" == "0.3333282470703125"
+  expect "{one.div(speed, :ceiling)}" == "0.333343505859375"
+  expect "{from_int(2).sqrt(:half_even)}" == "1.414215087890625"
+  expect "{highest.add(speed)}" == "32767.9999847412109375"
+}
+
 test "what's printed reads back as the same value" (x: Fixed) {
   expect "{x}".to_float() == F64(x.raw) / 65536.0
 }
